@@ -1,0 +1,31 @@
+// The rules measure in whole numbers, so that every browser agrees on where a gallop ends.
+import ./carousel { Hour }
+
+// The carousel's hub is the origin, and y points down.
+pub data Point { x: Int, y: Int }
+
+pub const hub = Point { x: 0, y: 0 }
+
+// A direction is a Point that's this far from the origin.
+pub const unit = 1000
+
+const sines = [0, 500, 866, 1000, 866, 500, 0, -500, -866, -1000, -866, -500]
+
+pub fn direction(hour: Hour) -> Point { Point { x: sines[hour], y: sines[(hour + 9) % 12] } }
+
+pub fn Point.minus(self, other: Point) -> Point { Point { x: @x - other.x, y: @y - other.y } }
+
+pub fn Point.moved(self, heading: Point, length: Int) -> Point {
+  Point { x: @x + heading.x * length / unit, y: @y + heading.y * length / unit }
+}
+
+// How far this point is ahead of someone at the origin who faces along `heading`.
+pub fn Point.ahead(self, heading: Point) -> Int { (@x * heading.x + @y * heading.y) / unit }
+
+// How far it is to their left or right.
+pub fn Point.aside(self, heading: Point) -> Int { (@x * heading.y - @y * heading.x).abs() / unit }
+
+pub fn Point.is_within(self, distance: Int, other: Point) -> Bool {
+  gap = @minus(other)
+  gap.x * gap.x + gap.y * gap.y < distance * distance
+}
