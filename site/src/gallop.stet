@@ -1,0 +1,68 @@
+// Works out where a bolt ends. A horse leaps over the other riders, and then goes a stride at a
+// time until it tires, meets a grazing horse or comes to the fence.
+import ./carousel { Stall }
+import ./geometry { Point }
+import ./meadow { Gate, Lane, Meadow }
+
+// A galloping horse never sets a hoof this close to a grazing one.
+const shying_distance = 52
+
+// The horses that have already escaped, which either graze in the meadow or hold a gate.
+pub data Obstacles { grazers: List<Point> = [], taken_gates: List<Gate> = [] }
+
+pub type Ending = through(Gate) | at_taken_gate(Gate) | at_fence | at_horse | tired
+
+// `landing` is the last hoofprint inside the fence.
+pub data Gallop { from: Stall, strides: Int, landing: Point, ending: Ending }
+
+fn Obstacles.crowd(self, point: Point) -> Bool {
+  @grazers.any(grazer => point.is_within(shying_distance, grazer))
+}
+
+pub fn trace_gallop(meadow: Meadow, from: Stall, obstacles: Obstacles) -> Gallop {
+  spec line = meadow.lane(from)
+  spec next = line.hoofprint(result.strides + 1)
+  claim result.from == from and result.landing == line.hoofprint(result.strides)
+  claim 0 <= result.strides <= from.ring.strides
+
+  // It never tramples a horse, jumps the fence or shares a gate.
+  claim every stride in 1..=result.strides {
+    meadow.is_inside_fence(line.hoofprint(stride)) and not obstacles.crowd(line.hoofprint(stride))
+  }
+
+  claim if result.ending is :through(gate) {
+    line.leads_to(meadow.gate_point(gate)) and not obstacles.taken_gates.has(gate)
+  }
+
+  // It stops only for the reason that it gives.
+  claim match result.ending {
+    :tired => result.strides == from.ring.strides
+    :at_horse => obstacles.crowd(next)
+    else => result.strides < from.ring.strides and not meadow.is_inside_fence(next)
+  }
+
+  lane = meadow.lane(from)
+  for strides in 0..from.ring.strides {
+    ahead = lane.hoofprint(strides + 1)
+    is_crowded = obstacles.crowd(ahead)
+    if is_crowded or not meadow.is_inside_fence(ahead) {
+      ending = if is_crowded { Ending.at_horse } else { meet_fence(meadow, lane, obstacles) }
+      return Gallop { from, strides, landing: lane.hoofprint(strides), ending }
+    }
+  }
+
+  full = from.ring.strides
+  Gallop { from, strides: full, landing: lane.hoofprint(full), ending: :tired }
+}
+
+fn meet_fence(meadow: Meadow, lane: Lane, obstacles: Obstacles) -> Ending {
+  found = Gate.all.first_where(gate => lane.leads_to(meadow.gate_point(gate))) else return :at_fence
+  if obstacles.taken_gates.has(found) { :at_taken_gate(found) } else { :through(found) }
+}
+
+// The gate that a bolt from this stall goes through while the meadow is empty. Such a stall is
+// called a mark of that gate.
+pub fn gate_from(meadow: Meadow, stall: Stall) -> Gate? {
+  :through(gate) = trace_gallop(meadow, stall, Obstacles {}).ending else return none
+  gate
+}

@@ -1,0 +1,36 @@
+import ./samples { inner, middle, outer, square_meadow }
+
+fn end_of(from: Stall, obstacles: Obstacles = Obstacles {}) -> (Ending, Int, Int) {
+  gallop = trace_gallop(square_meadow, from, obstacles)
+  (gallop.ending, gallop.landing.x, gallop.landing.y)
+}
+
+fn grazer_at(x: Int, y: Int) -> Obstacles { Obstacles { grazers: [Point { x, y }] } }
+
+test "the ring decides the direction and the length" {
+  expect end_of(inner(3)) == (:tired, 106, 280)
+  expect end_of(middle(3)) == (:tired, 160, -400)
+  expect end_of(outer(0)) == (:through(:sun), 440, -214)
+}
+
+test "the fence stops a horse that misses the gates" {
+  expect end_of(middle(9)) == (:at_fence, -160, 320)
+}
+
+test "a gate that's taken stops a horse in front of it" {
+  taken = Obstacles { taken_gates: [:sun] }
+  expect end_of(outer(0), taken) == (:at_taken_gate(:sun), 440, -214)
+  expect end_of(outer(3), taken).0 == :through(:heart)
+}
+
+test "a grazing horse blocks a lane that it's in, and not one that it's beside" {
+  expect end_of(outer(0), grazer_at(320, -214)) == (:at_horse, 240, -214)
+  expect end_of(outer(0), grazer_at(320, -163)) == (:at_horse, 280, -214)
+  expect end_of(outer(0), grazer_at(320, -162)).0 == :through(:sun)
+}
+
+test "a gate behind the horse doesn't count" {
+  reversed = Meadow { ..square_meadow, rates: [3, -2, -1] }
+  expect gate_from(square_meadow, outer(3)) == :heart
+  expect gate_from(reversed, outer(3)) is none
+}
