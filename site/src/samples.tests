@@ -1,7 +1,9 @@
 // A meadow that's simple enough to work out by hand. Its fence is centered 100 to the right of the
 // hub, and each gate is at the end of a lane that's level or upright.
 import ./carousel { Hour, Stall }
+import ./game { Game }
 import ./geometry { Point }
+import ./herd { Horse, Place, Places }
 import ./meadow { Meadow }
 
 pub const square_meadow = Meadow {
@@ -19,3 +21,12 @@ pub const square_meadow = Meadow {
 pub fn inner(hour: Hour) -> Stall { Stall { ring: :inner, hour } }
 pub fn middle(hour: Hour) -> Stall { Stall { ring: :middle, hour } }
 pub fn outer(hour: Hour) -> Stall { Stall { ring: :outer, hour } }
+
+// A game on that meadow. A horse that isn't listed rides the middle ring, from hour 4 for Pip to
+// hour 11 for Velvet.
+pub fn game_with(listed: [(Horse, Place)]) -> Game {
+  var places: Places = [:home(:sun); 8]
+  for at in 0..8 { places[at] = :riding(middle(at + 4)) }
+  for (horse, place) in listed { places[Int(horse)] = place }
+  Game.start(square_meadow, places) else panic("two horses share a place")
+}
