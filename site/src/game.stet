@@ -24,6 +24,17 @@ pub type Game {
   claim every a in 0..8 {
     every b in 0..a { @places[a] is :grazing(_) or @places[a] != @places[b] }
   }
+  // A round has only two moves, so one of the three brakes is always ready.
+  claim brakes_that_are(:held, @brakes) <= moves_before(@turn)
+  claim brakes_that_are(:cooling, @brakes) <= 2
+
+spec fn brakes_that_are(state: Brake, brakes: [Brake; 3]) -> Int {
+  Int(brakes[0] == state) + Int(brakes[1] == state) + Int(brakes[2] == state)
+}
+
+spec fn moves_before(turn: Turn) -> Int {
+  if turn is :side(side) { Int(side) } else { 2 }
+}
 
 pub fn Game.start(meadow: Meadow, places: Places) -> Game? {
   if not are_apart(places) { return none }
@@ -139,4 +150,91 @@ pub fn Move.horse(self) -> Horse? {
 fn place_after(gallop: Gallop) -> Place {
   if gallop.ending is :through(gate) { return :home(gate) }
   :grazing(Grazing { from: gallop.from, spot: gallop.landing, rounds_left: grazing_rounds })
+}
+
+// The stalls that a ring will advance at the end of this round.
+pub fn Game.advance(self, ring: Ring) -> Int {
+  if @brake(ring) == :held { 0 } else { @meadow.rate(ring) }
+}
+
+pub fn Game.are_rings_due(self) -> Bool { @turn == :rings and @winner() is none }
+
+// Ends the round.
+pub fn Game.turn_rings(edit self) {
+  require @turn == :rings
+
+  // Each unbraked ring advances its whole number of stalls, and a braked one stands still.
+  claim every horse: Horse {
+    if (old self).place(horse) is :riding(stall) {
+      @place(horse) == :riding(
+        if (old self).brake(stall.ring) == :held {
+          stall
+        } else {
+          stall.advanced(@meadow.rate(stall.ring))
+        }
+      )
+    }
+  }
+
+  // Nobody loses a horse that's home, and no ring can be held for two rounds running.
+  claim every horse: Horse {
+    if (old self).place(horse) is :home(gate) { @place(horse) == :home(gate) }
+  }
+
+  claim every ring: Ring {
+    if (old self).brake(ring) == :held { not @allows(:brake(ring)) }
+  }
+
+  claim @meadow == old @meadow
+
+  var places = copy @places
+  for edit place in places { place = @carried(place) }
+  @places = with_grazers_back(places)
+  for edit brake in @brakes {
+    brake = if brake == :held { :cooling } else { :off }
+  }
+
+  @turn = :side(:children)
+  @round += 1
+}
+
+fn Game.carried(self, place: Place) -> Place {
+  match place {
+    :riding(stall) if @brake(stall.ring) != :held =>
+      :riding(stall.advanced(@meadow.rate(stall.ring)))
+    :grazing(grazing) =>
+      :grazing(Grazing { ..grazing, rounds_left: max(grazing.rounds_left - 1, 0) })
+    else => place
+  }
+}
+
+// A horse that has finished grazing trots back to the stall that it left, as soon as that's free.
+fn with_grazers_back(before: Places) -> Places {
+  var places = before
+  for at in 0..8 {
+    :grazing(grazing) = places[at] else continue
+    if grazing.rounds_left == 0 and not places.has(:riding(grazing.from)) {
+      places[at] = :riding(grazing.from)
+    }
+  }
+
+  places
+}
+
+pub fn Game.legal_moves(self) -> List<Move> {
+  claim every move in result { @allows(move) }
+
+  all_moves.filter(move => @allows(move))
+}
+
+// Bolts come first, since a search is quickest if it tries the strongest moves early.
+const all_moves: List<Move> = Horse.all.map(horse => Move.bolt(horse))
+  + Horse.all.flat_map(horse => Way.all.map(way => Move.shift(horse, way)))
+  + Ring.all.map(ring => Move.brake(ring))
+
+// Whoever has to move can always do so.
+pub proof fn nobody_is_stuck(game: Game) {
+  claim if game.mover() is not none {
+    any ring: Ring { game.allows(:brake(ring)) }
+  }
 }

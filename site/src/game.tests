@@ -57,3 +57,54 @@ test "the third horse through wins, and nobody moves after that" {
   expect game.winner() == :children
   expect not game.play(:brake(:inner))
 }
+
+fn play_round(edit game: Game, first: Move, second: Move) {
+  expect game.play(first) and game.play(second)
+  game.turn_rings()
+}
+
+test "each ring advances at its own rate, unless it's braked" {
+  var game = game_with([(:dot, :riding(inner(10)))])
+  play_round(edit game, :shift(:pip, :outward), :shift(:duke, :outward))
+  expect (game.stall(:dot), game.stall(:toffee), game.stall(:pip))
+    == (inner(1), middle(4), outer(5))
+
+  play_round(edit game, :brake(:inner), :brake(:outer))
+  expect (game.stall(:dot), game.stall(:toffee), game.stall(:pip))
+    == (inner(1), middle(2), outer(5))
+  expect game.round == 3 and game.mover() == :children
+}
+
+test "a brake cools for just one round" {
+  var game = game_with([])
+  play_round(edit game, :brake(:inner), :brake(:inner))
+  expect not game.allows(:brake(:inner))
+  play_round(edit game, :brake(:outer), :brake(:middle))
+  expect game.legal_moves().filter(move => move is :brake(_)) == [:brake(:inner)]
+}
+
+test "a grazing horse is back in its stall after three turns of the rings" {
+  var game = game_with([(:pip, :riding(inner(3)))])
+  play_round(edit game, :bolt(:pip), :brake(:outer))
+  play_round(edit game, :brake(:middle), :brake(:middle))
+  expect game.place(:pip) is :grazing(_)
+  play_round(edit game, :brake(:outer), :brake(:outer))
+  expect game.stall(:pip) == inner(3)
+}
+
+test "a grazing horse waits while its stall is taken" {
+  var game = game_with([(:pip, :riding(inner(3))), (:duke, :riding(inner(6)))])
+  play_round(edit game, :bolt(:pip), :brake(:outer))
+  play_round(edit game, :brake(:middle), :brake(:middle))
+  play_round(edit game, :brake(:outer), :brake(:outer))
+  expect game.stall(:duke) == inner(3) and game.place(:pip) is :grazing(_)
+  play_round(edit game, :brake(:middle), :brake(:middle))
+  expect game.stall(:pip) == inner(3)
+}
+
+test "of two horses that are due back at one stall, only one gets it" {
+  due = Place.grazing(Grazing { from: inner(3), spot: Point { x: 106, y: 280 }, rounds_left: 1 })
+  var game = game_with([(:pip, due), (:duke, due)])
+  play_round(edit game, :brake(:outer), :brake(:outer))
+  expect game.stall(:pip) == inner(3) and game.place(:duke) is :grazing(_)
+}
