@@ -63,6 +63,10 @@ fn meet_fence(meadow: Meadow, lane: Lane, obstacles: Obstacles) -> Ending {
 // The gate that a bolt from this stall goes through while the meadow is empty. Such a stall is
 // called a mark of that gate.
 pub fn gate_from(meadow: Meadow, stall: Stall) -> Gate? {
+  claim every sought: Gate {
+    (result == sought) == (trace_gallop(meadow, stall, Obstacles {}).ending == :through(sought))
+  }
+
   :through(gate) = trace_gallop(meadow, stall, Obstacles {}).ending else return none
   gate
 }

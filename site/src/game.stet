@@ -37,6 +37,8 @@ spec fn moves_before(turn: Turn) -> Int {
 }
 
 pub fn Game.start(meadow: Meadow, places: Places) -> Game? {
+  claim if result is some(game) { identical(game.meadow, meadow) }
+
   if not are_apart(places) { return none }
   Game { meadow, places }
 }
