@@ -14,7 +14,7 @@ pub const square_meadow = Meadow {
     Point { x: 214, y: 425 },    // The Heart gate is below outer(3).
     Point { x: -284, y: 214 },   // The Moon gate is to the left of outer(6).
     Point { x: -310, y: -160 },  // The Clover gate is to the left of middle(0).
-    Point { x: -214, y: -308 },  // The Star gate is above outer(9).
+    Point { x: -214, y: -308 },  // The Star gate is above outer(9), and middle(1) leads to it too.
   ],
 }
 
