@@ -151,7 +151,7 @@ pub fn Move.horse(self) -> Horse? {
 
 fn place_after(gallop: Gallop) -> Place {
   if gallop.ending is :through(gate) { return :home(gate) }
-  :grazing(Grazing { from: gallop.from, spot: gallop.landing, rounds_left: grazing_rounds })
+  :grazing(Grazing { seat: gallop.from, spot: gallop.landing, rounds_left: grazing_rounds })
 }
 
 // The stalls that a ring will advance at the end of this round.
@@ -190,7 +190,7 @@ pub fn Game.turn_rings(edit self) {
   claim @meadow == old @meadow
 
   var places = copy @places
-  for edit place in places { place = @carried(place) }
+  for edit place in places { place = @a_round_later(place) }
   @places = with_grazers_back(places)
   for edit brake in @brakes {
     brake = if brake == :held { :cooling } else { :off }
@@ -200,23 +200,29 @@ pub fn Game.turn_rings(edit self) {
   @round += 1
 }
 
-fn Game.carried(self, place: Place) -> Place {
+fn Game.carried(self, stall: Stall) -> Stall {
+  if @brake(stall.ring) == :held { stall } else { stall.advanced(@meadow.rate(stall.ring)) }
+}
+
+// An empty seat has to move too, or a horse could come back and block the same lane for ever.
+fn Game.a_round_later(self, place: Place) -> Place {
   match place {
-    :riding(stall) if @brake(stall.ring) != :held =>
-      :riding(stall.advanced(@meadow.rate(stall.ring)))
-    :grazing(grazing) =>
-      :grazing(Grazing { ..grazing, rounds_left: max(grazing.rounds_left - 1, 0) })
-    else => place
+    :riding(stall) => :riding(@carried(stall))
+    :grazing(grazing) => {
+      rounds_left = max(grazing.rounds_left - 1, 0)
+      :grazing(Grazing { ..grazing, seat: @carried(grazing.seat), rounds_left })
+    }
+    :home(_) => place
   }
 }
 
-// A horse that has finished grazing trots back to the stall that it left, as soon as that's free.
+// A horse that has finished grazing trots back to its seat, as soon as that's free.
 fn with_grazers_back(before: Places) -> Places {
   var places = before
   for at in 0..8 {
     :grazing(grazing) = places[at] else continue
-    if grazing.rounds_left == 0 and not places.has(:riding(grazing.from)) {
-      places[at] = :riding(grazing.from)
+    if grazing.rounds_left == 0 and not places.has(:riding(grazing.seat)) {
+      places[at] = :riding(grazing.seat)
     }
   }
 

@@ -2,7 +2,7 @@ import ./geometry { Point }
 import ./samples { game_with, inner, middle, outer, square_meadow }
 
 fn grazing_at(x: Int, y: Int, from: Stall = inner(0)) -> Place {
-  :grazing(Grazing { from, spot: Point { x, y }, rounds_left: 3 })
+  :grazing(Grazing { seat: from, spot: Point { x, y }, rounds_left: 3 })
 }
 
 test "a game can't start with two horses in a stall" {
@@ -83,27 +83,27 @@ test "a brake cools for just one round" {
   expect game.legal_moves().filter(move => move is :brake(_)) == [:brake(:inner)]
 }
 
-test "a grazing horse is back in its stall after three turns of the rings" {
+test "a grazing horse is back after three rounds, wherever its stall has got to" {
   var game = game_with([(:pip, :riding(inner(3)))])
   play_round(edit game, :bolt(:pip), :brake(:outer))
   play_round(edit game, :brake(:middle), :brake(:middle))
   expect game.place(:pip) is :grazing(_)
   play_round(edit game, :brake(:outer), :brake(:outer))
-  expect game.stall(:pip) == inner(3)
+  expect game.stall(:pip) == inner(0)
 }
 
 test "a grazing horse waits while its stall is taken" {
-  var game = game_with([(:pip, :riding(inner(3))), (:duke, :riding(inner(6)))])
-  play_round(edit game, :bolt(:pip), :brake(:outer))
+  var game = game_with([(:pip, :riding(inner(3))), (:duke, :riding(middle(3)))])
+  play_round(edit game, :bolt(:pip), :shift(:duke, :inward))
   play_round(edit game, :brake(:middle), :brake(:middle))
   play_round(edit game, :brake(:outer), :brake(:outer))
-  expect game.stall(:duke) == inner(3) and game.place(:pip) is :grazing(_)
-  play_round(edit game, :brake(:middle), :brake(:middle))
+  expect game.stall(:duke) == inner(0) and game.place(:pip) is :grazing(_)
+  play_round(edit game, :brake(:middle), :shift(:duke, :outward))
   expect game.stall(:pip) == inner(3)
 }
 
 test "of two horses that are due back at one stall, only one gets it" {
-  due = Place.grazing(Grazing { from: inner(3), spot: Point { x: 106, y: 280 }, rounds_left: 1 })
+  due = Place.grazing(Grazing { seat: inner(0), spot: Point { x: 106, y: 280 }, rounds_left: 1 })
   var game = game_with([(:pip, due), (:duke, due)])
   play_round(edit game, :brake(:outer), :brake(:outer))
   expect game.stall(:pip) == inner(3) and game.place(:duke) is :grazing(_)

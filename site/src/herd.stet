@@ -26,8 +26,8 @@ pub table Horse | title: Str | side: Side | number: Int {
 
 pub fn Side.horses(self) -> List<Horse> { Horse.all.filter(horse => horse.side == self) }
 
-// A grazing horse trots back to the stall that it bolted `from`.
-pub data Grazing { from: Stall, spot: Point, rounds_left: Int }
+// `seat` is the stall that the horse left, which rides on without it until it trots back.
+pub data Grazing { seat: Stall, spot: Point, rounds_left: Int }
 
 pub type Place = riding(Stall) | grazing(Grazing) | home(Gate)
 
