@@ -1,0 +1,54 @@
+// Puts the whole picture together.
+import ./carousel { all_stalls }
+import ./figures { Emblem, WoodenHorse }
+import ./gallop { gate_from }
+import ./game { Game }
+import ./herd { Horse }
+import ./meadow { Gate, fence_radius }
+import ./platform { Platform }
+import ./pose { pose_of, spot_of, stall_spot }
+import ./scenery { Field, Gateway }
+
+const half_width = fence_radius + 92
+
+pub view Board(game: Game) {
+  live center = game.meadow.center
+
+  <svg
+    viewBox="{@center.x - half_width} {@center.y - half_width} {2 * half_width} {2 * half_width}"
+    role="img"
+    aria-label="The carousel in its meadow"
+  >
+    <Field meadow={game.meadow}/>
+    <Platform game={game}/>
+    <Marks game={game}/>
+    for gate in Gate.all {
+      <Gateway meadow={game.meadow} gate={gate} is_open={game.is_open(gate)}/>
+    }
+    for horse in Horse.all {
+      pose = pose_of(game, horse)
+      <g class="horse horse-{horse.name}" transform={pose.spot.translation()}>
+        <WoodenHorse horse={horse} turning={pose.turning()}/>
+      </g>
+    }
+  </svg>
+}
+
+// The marks of the open gates, each with its lane. They stand still while the rings turn under
+// them.
+view Marks(game: Game) {
+  for at, stall in all_stalls key at {
+    gate = gate_from(game.meadow, stall) else continue
+    if not game.is_open(gate) { continue }
+    <g class="gate-{gate.name}">
+      <path
+        class="lane"
+        d="M{stall_spot(stall).pair()}L{spot_of(game.meadow.gate_point(gate)).pair()}"
+      />
+      <g class="mark" transform={stall_spot(stall).translation()}>
+        <circle r="25"/>
+        <Emblem gate={gate}/>
+      </g>
+    </g>
+  }
+}

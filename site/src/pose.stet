@@ -1,0 +1,59 @@
+// Turns the rules' places into positions in the picture.
+import math { pi }
+import ./carousel { Stall }
+import ./game { Game }
+import ./geometry { Point }
+import ./herd { Horse }
+import ./meadow { Gate, Meadow, stall_point }
+
+pub const degrees_per_stall = 30.0
+
+// A horse that's home stands in a pen this far beyond its gate.
+pub const pen_distance = 40.0
+
+pub data Spot { x: F64, y: F64 }
+pub Spot is vector
+
+pub fn spot_of(point: Point) -> Spot { Spot { x: F64(point.x), y: F64(point.y) } }
+
+// The angle is measured as on a clock, from the top.
+pub fn on_clock(degrees: F64, radius: F64) -> Spot {
+  radians = degrees * pi / 180.0
+  Spot { x: radians.sin(), y: -radians.cos() } * radius
+}
+
+pub fn Spot.length(self) -> F64 { (@x * @x + @y * @y).sqrt() }
+pub fn Spot.degrees(self) -> F64 { @y.atan2(@x) * 180.0 / pi }
+pub fn Spot.pair(self) -> Text { "{@x.to_fixed(1)} {@y.to_fixed(1)}" }
+pub fn Spot.translation(self) -> Text { "translate({@pair()})" }
+
+pub data Pose { spot: Spot, heading: Spot = Spot { x: 1.0, y: 0.0 } }
+
+// A horse is drawn facing right. One that heads left is mirrored, so that it's never upside down.
+pub fn Pose.turning(self) -> Text {
+  mirror = if @heading.x < 0.0 { " scale(1 -1)" } else { "" }
+  "rotate({@heading.degrees().to_fixed(1)}){mirror}"
+}
+
+pub fn way_out(meadow: Meadow, gate: Gate) -> Spot {
+  offset = spot_of(meadow.gate_point(gate).minus(meadow.center))
+  offset / offset.length()
+}
+
+pub fn pen_spot(meadow: Meadow, gate: Gate) -> Spot {
+  spot_of(meadow.gate_point(gate)) + way_out(meadow, gate) * pen_distance
+}
+
+pub fn pose_of(game: Game, horse: Horse) -> Pose {
+  match game.place(horse) {
+    :riding(stall) => riding_pose(game.meadow, stall)
+    :grazing(grazing) => Pose { spot: spot_of(grazing.spot) }
+    :home(gate) => Pose { spot: pen_spot(game.meadow, gate) }
+  }
+}
+
+fn riding_pose(meadow: Meadow, stall: Stall) -> Pose {
+  Pose { spot: stall_spot(stall), heading: spot_of(meadow.lane(stall).heading) }
+}
+
+pub fn stall_spot(stall: Stall) -> Spot { spot_of(stall_point(stall)) }
