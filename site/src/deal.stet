@@ -2,7 +2,7 @@
 // decides.
 import math { tau }
 import random { Rng }
-import ./carousel { Rate, all_stalls }
+import ./carousel { Rate, Ring, Stall, all_stalls }
 import ./gallop { Obstacles, gate_from, trace_gallop }
 import ./game { Game }
 import ./geometry { Point, hub }
@@ -13,6 +13,7 @@ pub const meadow_count = 9999
 
 const hub_offset = 105.0
 const gate_spacing = 300
+const starting_rings: [Ring; 4] = [:outer, :middle, :inner, :inner]
 
 pub type MeadowNumber = Int where 1 <= it <= meadow_count, "Choose a meadow from 1 to 9999."
 
@@ -24,7 +25,8 @@ pub fn deal(number: MeadowNumber) -> Game {
   loop {
     meadow = propose_meadow(edit rng) else continue
     if not can_reach_every_gate(meadow) { continue }
-    return Game.start(meadow, seat_horses(meadow, edit rng)) else continue
+    places = seat_horses(meadow, edit rng) else continue
+    return Game.start(meadow, places) else continue
   }
 }
 
@@ -80,16 +82,24 @@ fn well_spaced(points: [Point]) -> List<Point> {
   kept
 }
 
-// No horse starts on a mark, or is carried to one by the first turn of the rings.
-fn seat_horses(meadow: Meadow, edit rng: Rng) -> Places {
-  plain_stalls = all_stalls.filter(stall => {
-    next = stall.advanced(meadow.rate(stall.ring))
-    gate_from(meadow, stall) is none and gate_from(meadow, next) is none
-  })
+// To be fair, each of the parents' horses starts straight across from one of the children's.
+fn seat_horses(meadow: Meadow, edit rng: Rng) -> Places? {
+  var places: Places = [:riding(all_stalls[0]); 8]
+  for at, ring in starting_rings {
+    stall = Stall { ring, hour: rng.below(12) }
+    across = Stall { ring, hour: (stall.hour + 6) % 12 }
+    if is_head_start(meadow, stall) or is_head_start(meadow, across) { return none }
+    places[at] = :riding(stall)
+    places[at + 4] = :riding(across)
+  }
 
-  var places: Places = [:riding(plain_stalls[0]); 8]
-  for at, stall in rng.sample(plain_stalls, 8) { places[at] = :riding(stall) }
   places
+}
+
+// No horse may start on a mark, or be carried to one by the first turn of the rings.
+fn is_head_start(meadow: Meadow, stall: Stall) -> Bool {
+  next = stall.advanced(meadow.rate(stall.ring))
+  gate_from(meadow, stall) is not none or gate_from(meadow, next) is not none
 }
 
 fn rounded(length: F64) -> Int {

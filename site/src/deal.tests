@@ -26,3 +26,17 @@ test "gates are on the fence, speeds differ, and nobody starts on a mark" (numbe
     expect gallop.ending is not :through(_)
   }
 }
+
+test "the sides start straight across from each other" (number: MeadowNumber) {
+  game = deal(number)
+  for at in 0..4 {
+    child = game.stall(Horse.all[at]) else panic("a horse isn't riding")
+    expect game.stall(Horse.all[at + 4]) == child.advanced(3).advanced(3)
+  }
+}
+
+// The proof says nothing about a deal that never ends.
+test "every number deals a meadow" {
+  set_time_limit(120s)
+  for number in 1..=meadow_count { expect deal(number).mover() == :children }
+}
