@@ -95,6 +95,8 @@ pub fn Game.preview(self, horse: Horse) -> Gallop? {
   if is_on_carousel(gallop.landing) { none } else { gallop }
 }
 
+pub fn Game.can_score(self, horse: Horse) -> Bool { @preview(horse)?.ending is some(:through(_)) }
+
 // The stall that a horse would shift to, if there is one and it's free.
 pub fn Game.shift_target(self, horse: Horse, way: Way) -> Stall? {
   target = try (try @stall(horse)).beside(way)

@@ -42,7 +42,7 @@ pub fn choose_move(game: Game, skill: Skill) -> Move? {
 // Among moves that are equally good, the page makes the one that looks the most sensible.
 fn reluctance(game: Game, move: Move) -> Int {
   match move {
-    :bolt(horse) if game.preview(horse)?.ending is some(:through(_)) => 0
+    :bolt(horse) if game.can_score(horse) => 0
     :shift(_, _) => 1
     :brake(_) => 2
     :bolt(_) => 3

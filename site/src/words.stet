@@ -1,0 +1,74 @@
+// What the page says about horses, rings and moves.
+import ./carousel { Ring, Way }
+import ./gallop { Ending }
+import ./game { Game, Move }
+import ./herd { Horse }
+import ./timetable { next_alignment }
+
+// What lies ahead for a horse that's left alone.
+pub fn outlook(game: Game, horse: Horse) -> Text {
+  match game.place(horse) {
+    :home(_) => "Home"
+    :grazing(grazing) if grazing.rounds_left == 0 => "Seat taken"
+    :grazing(grazing) => "Back in {grazing.rounds_left}"
+    :riding(_) => {
+      alignment = next_alignment(game, horse) else return "No mark"
+      if alignment.rounds > 0 { return "{alignment.gate.title} in {alignment.rounds}" }
+      if game.can_score(horse) { "{alignment.gate.title} now!" } else { "Blocked" }
+    }
+  }
+}
+
+// This is for someone who can't see the picture.
+pub fn whereabouts(game: Game, horse: Horse) -> Text {
+  match game.place(horse) {
+    :riding(stall) => "On the {stall.ring.name} ring at {(stall.hour + 11) % 12 + 1} o'clock"
+    :grazing(_) => "In the meadow"
+    :home(gate) => "Through the {gate.title} gate"
+  }
+}
+
+pub fn shift_outlook(game: Game, horse: Horse, way: Way) -> Text {
+  var shifted = copy game
+  if shifted.play(:shift(horse, way)) { return outlook(shifted, horse) }
+  if game.stall(horse)?.beside(way) is none { "No ring there" } else { "Stall taken" }
+}
+
+pub fn bolt_outlook(game: Game, horse: Horse) -> Text {
+  gallop = game.preview(horse) else return "No room to land"
+  match gallop.ending {
+    :through(gate) => "{gate.title} gate!"
+    :at_taken_gate(_) => "Gate is shut"
+    :at_fence => "Stops at fence"
+    :at_horse => "Blocked"
+    :tired => "Falls short"
+  }
+}
+
+pub fn ring_outlook(game: Game, ring: Ring) -> Text {
+  rate = game.meadow.rate(ring)
+  match game.brake(ring) {
+    :held => "Braked"
+    :cooling => "Brake cooling"
+    :off => "{if rate > 0 { "↻" } else { "↺" }} {rate.abs()} a round"
+  }
+}
+
+// Tells of a move in the past tense, given the game as it was before the move.
+pub fn report(game: Game, move: Move) -> Text {
+  match move {
+    :shift(horse, way) => "{horse.title} shifted {way.name}."
+    :brake(ring) => "The {game.mover()?.name else never} braked the {ring.name} ring."
+    :bolt(horse) => "{horse.title} bolted{ending_words(game.preview(horse)?.ending else never)}"
+  }
+}
+
+fn ending_words(ending: Ending) -> Text {
+  match ending {
+    :through(gate) => " through the {gate.title} gate!"
+    :at_taken_gate(gate) => ", but the {gate.title} gate was shut."
+    :at_fence => ", and stopped at the fence."
+    :at_horse => ", and pulled up at a grazing horse."
+    :tired => ", and stopped to graze."
+  }
+}

@@ -1,0 +1,61 @@
+import ./geometry { Point }
+import ./herd { Grazing, Place }
+import ./samples { game_with, inner, middle, outer }
+
+fn grazing_at(x: Int, y: Int, rounds_left: Int = 2) -> Place {
+  :grazing(Grazing { seat: inner(0), spot: Point { x, y }, rounds_left })
+}
+
+test "a horse's outlook" {
+  game = game_with([
+    (:dot, :riding(outer(0))),
+    (:toffee, :riding(inner(2))),
+    (:comet, :home(:moon)),
+    (:duke, grazing_at(0, 300)),
+    (:maple, grazing_at(300, 0, rounds_left: 0)),
+  ])
+  expect Horse.all[..6].map(horse => outlook(game, horse))
+    == ["Clover in 2", "Sun now!", "No mark", "Home", "Back in 2", "Seat taken"]
+  expect whereabouts(game, :dot) == "On the outer ring at 12 o'clock"
+  expect whereabouts(game, :pip) == "On the middle ring at 4 o'clock"
+}
+
+test "a shift says where it leads, or why it can't be made" {
+  game = game_with([(:dot, :riding(inner(4)))])
+  expect shift_outlook(game, :pip, :outward) == "Moon in 2"
+  expect shift_outlook(game, :pip, :inward) == "Stall taken"
+  expect shift_outlook(game, :dot, :inward) == "No ring there"
+}
+
+fn bolt_words(from: Place, duke: Place) -> (Text, Text) {
+  game = game_with([(:pip, from), (:duke, duke), (:maple, :home(:star))])
+  (bolt_outlook(game, :pip), report(game, :bolt(:pip)))
+}
+
+test "a bolt is foretold and reported by how it ends" {
+  (on_mark, away) = (Place.riding(outer(0)), Place.riding(inner(8)))
+  expect bolt_words(on_mark, away) == ("Sun gate!", "Pip bolted through the Sun gate!")
+  expect bolt_words(on_mark, :home(:sun))
+    == ("Gate is shut", "Pip bolted, but the Sun gate was shut.")
+  expect bolt_words(on_mark, grazing_at(320, -214))
+    == ("Blocked", "Pip bolted, and pulled up at a grazing horse.")
+  expect bolt_words(:riding(middle(9)), away)
+    == ("Stops at fence", "Pip bolted, and stopped at the fence.")
+  expect bolt_words(:riding(inner(3)), away) == ("Falls short", "Pip bolted, and stopped to graze.")
+}
+
+test "a horse on a mark isn't promised a gate while the lane is blocked" {
+  game = game_with([(:pip, :riding(outer(0))), (:duke, grazing_at(189, -231))])
+  expect outlook(game, :pip) == "Blocked" and bolt_outlook(game, :pip) == "No room to land"
+}
+
+test "a ring says how it turns, or what its brake is doing" {
+  var game = game_with([])
+  expect Ring.all.map(ring => ring_outlook(game, ring))
+    == ["↻ 3 a round", "↺ 2 a round", "↻ 1 a round"]
+  expect game.play(:brake(:outer)) and ring_outlook(game, :outer) == "Braked"
+  expect report(game, :brake(:inner)) == "The parents braked the inner ring."
+  expect game.play(:brake(:inner))
+  game.turn_rings()
+  expect ring_outlook(game, :outer) == "Brake cooling"
+}
