@@ -27,9 +27,4 @@
 .gate-clover { --gate: #b4f2a0; --gate-ink: #17642c }
 .gate-star { --gate: #8fe3ff; --gate-ink: #075a80 }
 
-main {
-  min-height: 100dvh;
-  background: radial-gradient(circle at 38% 50%, #26485a, var(--night) 75%) var(--night);
-}
-
-.stage { width: min(100vw, 100dvh) }
+html, body { background: var(--night) }

@@ -1,4 +1,5 @@
-import test_tabs { css, open_tab }
+import test_tabs { css, open_tab, role }
+import ./driver { latest_moves, open_for_two, position, status, take_turns, whole_game }
 
 with test_tabs
 
@@ -8,4 +9,51 @@ test "the board has three rings, five open gates and eight horses" {
   expect tab.count(css(".gateway.open")) == 5
   expect tab.count(css(".horse .side-children")) == 4
     and tab.count(css(".horse .side-parents")) == 4
+}
+
+test "each mark is drawn on its stall, with a lane to its gate" {
+  tab = open_tab("/")
+  expect tab.count(css(".mark")) == 5
+  expect position(tab, ".gate-sun .mark") == (138, 80)
+  expect tab.attribute(css(".gate-heart .lane"), "d") == "M0.0 214.0L440.0 214.0"
+}
+
+test "the buttons say what lies ahead" {
+  tab = open_tab("/")
+  expect tab.texts(css(".mount small")) == ["Clover in 4", "No mark", "No mark", "No mark"]
+  expect tab.texts(css(".brake small")) == ["↻ 2 a round", "↺ 3 a round", "↺ 1 a round"]
+  tab.click("Toffee")
+  expect tab.texts(css(".moves small")) == ["No ring there", "Moon in 1", "Falls short"]
+  expect tab.is_disabled("Shift inward") and not tab.is_disabled("Shift outward")
+  tab.click("Toffee")
+  expect tab.count(css(".moves button")) == 0
+}
+
+test "the rings turn once both sides have moved, apart from one that's braked" {
+  tab = open_for_two()
+  take_turns(tab, ["Dot: Shift outward"])
+  expect status(tab) == "Your move, parents." and position(tab, ".horse-dot") == (214, 0)
+  take_turns(tab, ["Brake the inner ring"])
+  expect position(tab, ".horse-dot") == (185, -107)
+  expect position(tab, ".horse-maple") == (0, 160)
+  expect position(tab, ".horse-toffee") == (91, -53)
+  expect latest_moves(tab) == ["Dot shifted outward.", "The parents braked the inner ring."]
+  expect tab.texts(css(".round b")) == ["2"] and tab.is_disabled("Brake the inner ring")
+}
+
+test "a whole game" {
+  tab = open_for_two()
+  take_turns(tab, whole_game[..3])
+  expect tab.is_visible(role(:img, "Children: 1 of 3"))
+    and tab.is_visible(role(:img, "Parents: 0 of 3"))
+  expect tab.count(css(".score.side-children .rosette.gate-moon")) == 1
+  expect tab.count(css(".gate-moon .mark")) == 0 and tab.count(css(".gate-moon.open")) == 0
+
+  take_turns(tab, whole_game[3..])
+  expect status(tab) == "The children win!"
+  expect tab.is_visible(role(:img, "Children: 3 of 3"))
+    and tab.is_visible(role(:img, "Parents: 2 of 3"))
+  expect latest_moves(tab)
+    == ["Velvet bolted through the Sun gate!", "Dot bolted through the Heart gate!"]
+  expect tab.count(css(".tile:not([disabled])")) == 0
 }

@@ -57,6 +57,10 @@ pub fn Game.score(self, side: Side) -> Int {
   Horse.all.count(horse => horse.side == side and @place(horse) is :home(_))
 }
 
+pub fn Game.gates_of(self, side: Side) -> List<Gate> {
+  Gate.all.filter(gate => side.horses().any(horse => @place(horse) == :home(gate)))
+}
+
 pub fn Game.winner(self) -> Side? { Side.all.first_where(side => @score(side) >= horses_to_win) }
 
 // The side that has to move, or none if the rings are due to turn or the game is over.

@@ -1,0 +1,46 @@
+main {
+  display: grid;
+  grid-template: "stage header" 1fr "stage booth" auto "stage ." 1fr / minmax(0, max(100dvh, 600px)) 380px;
+  justify-content: center;
+  column-gap: 20px;
+  min-height: 100dvh;
+  padding-inline: 8px 24px;
+  overflow: clip;
+  background: radial-gradient(circle at 38% 50%, #26485a, var(--night) 75%);
+}
+
+header { grid-area: header; align-self: end; padding: 10px 0 12px; text-align: center }
+h1 { margin: 0; color: var(--gold); font: 700 2.2rem/1.15 var(--font-heading) }
+h1 i { color: var(--paper); font-size: 0.65em; font-weight: 400 }
+header p { margin: 2px 0 0; color: #bfcbdc; font-size: 0.9rem }
+
+.stage { grid-area: stage; align-self: center; position: relative }
+
+/* The booth wears a striped awning with a scalloped edge. */
+.booth {
+  grid-area: booth;
+  display: grid;
+  gap: 12px;
+  padding: 40px 16px 12px;
+  border-radius: 14px;
+  background:
+    radial-gradient(circle at 25% 0, #b83a34 9.5px, transparent 10.5px) 0 16px / 40px 11px repeat-x,
+    radial-gradient(circle at 75% 0, #ecd9b0 9.5px, transparent 10.5px) 0 16px / 40px 11px repeat-x,
+    linear-gradient(90deg, #b83a34 50%, #ecd9b0 0) 0 0 / 40px 16px repeat-x,
+    var(--paper);
+  box-shadow: 0 14px 40px #0007;
+  color: var(--ink);
+}
+
+.prompt { margin: 0; font: 700 1.3rem/1.25 var(--font-heading); text-align: center }
+
+@media (max-width: 860px) {
+  main {
+    grid-template: "header" auto "stage" auto "booth" auto / minmax(0, 640px);
+    align-content: start;
+    padding: 0 0 12px;
+  }
+  header { padding-bottom: 0 }
+  h1 { font-size: 1.7rem }
+  .booth { margin-inline: 8px; padding-inline: 10px }
+}

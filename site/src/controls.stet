@@ -1,0 +1,91 @@
+// The buttons for a turn: a horse and what to do with it, or a brake.
+import icons { Icon }
+import ./carousel { Ring, Way }
+import ./figures { WoodenHorse }
+import ./game { Move }
+import ./herd { Horse }
+import ./session
+import ./words
+
+pub view Controls() {
+  <fieldset>
+    <legend>"Move a horse"</legend>
+    <div class="tiles">
+      for horse in session.seated_side.horses() { <HorseButton horse={horse}/> }
+    </div>
+    <div class="tiles moves">
+      if session.chosen is some(horse) {
+        <HorseMoves horse={horse}/>
+      } else {
+        <p>"Steer a horse onto a colored mark, then bolt through that mark's gate."</p>
+      }
+    </div>
+  </fieldset>
+  <fieldset>
+    <legend>"Or brake a ring for this round"</legend>
+    <div class="tiles">
+      for ring in Ring.all {
+        <MoveButton
+          move={:brake(ring)}
+          outlook={words.ring_outlook(session.game, ring)}
+          class="brake ring-{ring.name}"
+          class.held={session.game.brake(ring) == :held}
+          aria-label="Brake the {ring.name} ring"
+        >
+          {ring.name}
+        </MoveButton>
+      }
+    </div>
+  </fieldset>
+}
+
+view HorseButton(horse: Horse) {
+  <button
+    class="tile mount side-{horse.side.name}"
+    class.ready={session.can_choose(horse) and session.game.can_score(horse)}
+    aria-label={horse.title}
+    aria-description="{words.whereabouts(session.game, horse)}. {words.outlook(session.game, horse)}"
+    aria-pressed={session.chosen == horse}
+    disabled={not session.can_choose(horse)}
+    on.click={session.choose(horse)}
+  >
+    <svg viewBox="-38 -29 72 54" aria-hidden="true"><WoodenHorse horse={horse}/></svg>
+    <b>{horse.title}</b>
+    <small>{words.outlook(session.game, horse)}</small>
+  </button>
+}
+
+view HorseMoves(horse: Horse) {
+  for way in Way.all {
+    <MoveButton
+      move={:shift(horse, way)}
+      outlook={words.shift_outlook(session.game, horse, way)}
+      aria-label="Shift {way.name}"
+    >
+      <Icon name={if way == :inward { icons.shrink } else { icons.expand }}/>
+      {way.name}
+    </MoveButton>
+  }
+  <MoveButton
+    move={:bolt(horse)}
+    outlook={words.bolt_outlook(session.game, horse)}
+    class.ready={session.game.can_score(horse)}
+    aria-label="Bolt"
+  >
+    <Icon name={icons.zap}/>
+    "Bolt"
+  </MoveButton>
+}
+
+view MoveButton(move: Move, outlook: Str, children: view(), ...button) {
+  <button
+    class="tile"
+    aria-description={outlook}
+    disabled={not session.can_play(move)}
+    on.click={session.play(move)}
+    ...
+  >
+    <b>children()</b>
+    <small>{outlook}</small>
+  </button>
+}

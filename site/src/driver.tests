@@ -1,0 +1,44 @@
+// Helpers for the page tests. Most of those play on meadow 1, and work out their answers from this:
+//
+//     Ring    Rate  Marks                          Horses
+//     inner   +2                                   Toffee 2, Velvet 4, Major 8, Comet 10
+//     middle  -3    Sun 4, Moon 11                 Dot 3, Maple 9
+//     outer   -1    Clover 0, Heart 6, Star 8      Pip 4, Duke 10
+import test_tabs { BrowserTab, css, open_tab }
+
+pub fn status(tab: BrowserTab) -> Text { tab.texts(css(".prompt")).join("") }
+pub fn latest_moves(tab: BrowserTab) -> List<Text> { tab.texts(css("[role=log] li")) }
+
+// Where something is drawn, to the nearest unit. Its transform begins "translate(X Y)".
+pub fn position(tab: BrowserTab, selector: Str) -> (Int, Int) {
+  transform = tab.attribute(css(selector), "transform") else panic("{selector} has no transform")
+  (pair, _) = (transform.strip_prefix("translate(") else panic("{transform}")).cut(')')
+  (x, some(y)) = pair.cut(' ') else panic("{transform}")
+  (whole(x), whole(y))
+}
+
+fn whole(number: Str) -> Int { number.to_float()?.round().to_int() else panic("{number}") }
+
+pub fn open_for_two() -> BrowserTab { open_tab("/") }
+
+// Each turn is a horse and its button, as in "Pip: Bolt", or else a brake's button.
+pub fn take_turns(tab: BrowserTab, turns: [Text]) {
+  for turn in turns {
+    for label in turn.split_text(": ") { tab.click(label) }
+  }
+}
+
+// The children win this by three gates to two.
+pub const whole_game: List<Text> = [
+  "Toffee: Shift outward",
+  "Velvet: Shift outward",
+  "Toffee: Bolt",
+  "Brake the inner ring",
+  "Dot: Shift outward",
+  "Duke: Bolt",
+  "Brake the inner ring",
+  "Brake the inner ring",
+  "Pip: Bolt",
+  "Velvet: Bolt",
+  "Dot: Bolt",
+]

@@ -1,0 +1,50 @@
+// The score, and the latest moves.
+import ./figures { Emblem }
+import ./game { horses_to_win }
+import ./herd { Side }
+import ./session
+
+pub view Scoreboard() {
+  <div class="scores">
+    <Score side={:children}/>
+    <p class="round">"Round " <b>"{session.game.round}"</b></p>
+    <Score side={:parents}/>
+  </div>
+}
+
+view Score(side: Side) {
+  live gates = session.game.gates_of(side)
+
+  <div
+    class="score side-{side.name}"
+    class.moving={(session.game.mover() else session.game.winner()) == side}
+  >
+    <b>{side.title}</b>
+    <svg
+      viewBox="-20 -20 124 40"
+      role="img"
+      aria-label="{side.title}: {@gates.size} of {horses_to_win}"
+    >
+      for at in 0..horses_to_win {
+        <g transform="translate({at * 42} 0)">
+          if @gates.get(at) is some(gate) {
+            <g class="rosette gate-{gate.name}">
+              <circle r="18"/><Emblem gate={gate} scale={0.9}/>
+            </g>
+          } else {
+            <circle class="vacant" r="17"/>
+          }
+        </g>
+      }
+    </svg>
+  </div>
+}
+
+pub view LatestMoves() {
+  <ol role="log" aria-label="Latest moves">
+    for at in max(session.reports.size - 2, 0)..session.reports.size {
+      // The sides take turns, so a move's number says whose it was.
+      <li class="side-{Side.all[at % 2].name}">{session.reports[at]}</li>
+    }
+  </ol>
+}
