@@ -9,7 +9,7 @@ view Page() {
       <h1>"Bolt " <i>"from the"</i> " Carousel"</h1>
       <p>"The first to get three horses through the gates wins."</p>
     </header>
-    <div class="stage"><Board game={session.game}/></div>
+    <div class="stage"><Board/></div>
     <div class="booth">
       <Scoreboard/>
       <p class="prompt" role="status">{prompt()}</p>

@@ -7,31 +7,53 @@ import ./herd { Horse }
 import ./meadow { Gate, fence_radius }
 import ./platform { Platform }
 import ./pose { pose_of, spot_of, stall_spot }
+import ./previews { BoltPreview, Pastures, RideAhead, ShiftArrows }
 import ./scenery { Field, Gateway }
+import ./session
 
 const half_width = fence_radius + 92
 
-pub view Board(game: Game) {
-  live center = game.meadow.center
+pub view Board() {
+  game = session.game
+  center = game.meadow.center
 
   <svg
-    viewBox="{@center.x - half_width} {@center.y - half_width} {2 * half_width} {2 * half_width}"
+    viewBox="{center.x - half_width} {center.y - half_width} {2 * half_width} {2 * half_width}"
     role="img"
     aria-label="The carousel in its meadow"
   >
-    <Field meadow={game.meadow}/>
-    <Platform game={game}/>
-    <Marks game={game}/>
-    for gate in Gate.all {
-      <Gateway meadow={game.meadow} gate={gate} is_open={game.is_open(gate)}/>
-    }
-    for horse in Horse.all {
-      pose = pose_of(game, horse)
-      <g class="horse horse-{horse.name}" transform={pose.spot.translation()}>
-        <WoodenHorse horse={horse} turning={pose.turning()}/>
-      </g>
+    <g on.click={session.let_go()}>
+      <Field meadow={game.meadow}/>
+      <Platform game={game}/>
+      <Marks game={game}/>
+      <Pastures game={game}/>
+      for gate in Gate.all {
+        <Gateway meadow={game.meadow} gate={gate} is_open={game.is_open(gate)}/>
+      }
+    </g>
+    for horse in Horse.all { <Piece horse={horse}/> }
+    if session.chosen is some(horse) {
+      <BoltPreview game={game} horse={horse} on.play={session.play(value)}/>
+      <RideAhead game={game} horse={horse}/>
+      <ShiftArrows game={game} horse={horse} on.play={session.play(value)}/>
     }
   </svg>
+}
+
+view Piece(horse: Horse) {
+  live pose = pose_of(session.game, horse)
+
+  <g
+    class="horse horse-{horse.name}"
+    class.choosable={session.can_choose(horse)}
+    class.ready={session.is_ready(horse)}
+    class.chosen={session.chosen == horse}
+    transform={@pose.spot.translation()}
+    on.click={session.choose(horse)}
+  >
+    <circle class="halo" r="31"/>
+    <WoodenHorse horse={horse} turning={@pose.turning()}/>
+  </g>
 }
 
 // The marks of the open gates, each with its lane. They stand still while the rings turn under

@@ -42,7 +42,7 @@ pub view Controls() {
 view HorseButton(horse: Horse) {
   <button
     class="tile mount side-{horse.side.name}"
-    class.ready={session.can_choose(horse) and session.game.can_score(horse)}
+    class.ready={session.is_ready(horse)}
     aria-label={horse.title}
     aria-description="{words.whereabouts(session.game, horse)}. {words.outlook(session.game, horse)}"
     aria-pressed={session.chosen == horse}
@@ -69,7 +69,7 @@ view HorseMoves(horse: Horse) {
   <MoveButton
     move={:bolt(horse)}
     outlook={words.bolt_outlook(session.game, horse)}
-    class.ready={session.game.can_score(horse)}
+    class.ready={session.is_ready(horse)}
     aria-label="Bolt"
   >
     <Icon name={icons.zap}/>

@@ -5,7 +5,7 @@ import ./geometry { Point }
 import ./meadow { Gate, Lane, Meadow }
 
 // A galloping horse never sets a hoof this close to a grazing one.
-const shying_distance = 52
+pub const shying_distance = 52
 
 // The horses that have already escaped, which either graze in the meadow or hold a gate.
 pub data Obstacles { grazers: List<Point> = [], taken_gates: List<Gate> = [] }

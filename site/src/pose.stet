@@ -1,6 +1,7 @@
 // Turns the rules' places into positions in the picture.
 import math { pi }
 import ./carousel { Stall }
+import ./gallop { Gallop }
 import ./game { Game }
 import ./geometry { Point }
 import ./herd { Horse }
@@ -57,3 +58,10 @@ fn riding_pose(meadow: Meadow, stall: Stall) -> Pose {
 }
 
 pub fn stall_spot(stall: Stall) -> Spot { spot_of(stall_point(stall)) }
+
+// The corners of a gallop's path, from its stall to where the horse will stand.
+pub fn route_of(meadow: Meadow, gallop: Gallop) -> List<Spot> {
+  start = stall_spot(gallop.from)
+  :through(gate) = gallop.ending else return [start, spot_of(gallop.landing)]
+  [start, spot_of(gallop.landing), spot_of(meadow.gate_point(gate)), pen_spot(meadow, gate)]
+}

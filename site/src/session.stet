@@ -20,6 +20,10 @@ pub fn can_choose(horse: Horse) -> Bool {
   @playable_side == horse.side and @game.stall(horse) is not none
 }
 
+pub fn is_ready(horse: Horse) -> Bool { can_choose(horse) and @game.can_score(horse) }
+
+pub fn let_go() { @chosen = none }
+
 // Choosing a horse again lets it go.
 pub fn choose(horse: Horse) {
   if not can_choose(horse) { return }

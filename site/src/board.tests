@@ -1,0 +1,47 @@
+import test_tabs { css }
+import ./driver { latest_moves, open_for_two, position, take_turns, whole_game }
+
+with test_tabs
+
+test "a horse is chosen and shifted on the board itself" {
+  tab = open_for_two()
+  tab.click(css(".horse-dot"))
+  expect (position(tab, ".shift-inward"), position(tab, ".shift-outward")) == ((106, 0), (214, 0))
+  expect [1, 2, 3].map(n => position(tab, ".stop[data-rounds='{n}']"))
+    == [(0, -160), (-160, 0), (0, 160)]
+  tab.click(css(".shift-inward"))
+  expect latest_moves(tab) == ["Dot shifted inward."] and tab.count(css(".landing")) == 0
+}
+
+test "the other side's horse can't be chosen, and the ground lets go of one's own" {
+  tab = open_for_two()
+  tab.click(css(".horse-duke"))
+  expect tab.count(css(".landing")) == 0
+  tab.click(css(".horse-pip"))
+  expect tab.count(css(".landing")) == 1 and tab.count(css(".shift")) == 1
+  tab.click(css(".finial"))
+  expect tab.count(css(".landing")) == 0
+}
+
+test "a bolt ends on its preview, in the meadow or through a gate" {
+  (turns, name) = each((0, "Pip"), (0, "Dot"), (0, "Comet"), (2, "Toffee"), (5, "Duke"), (6, "Dot"))
+  tab = open_for_two()
+  take_turns(tab, whole_game[..turns])
+  tab.click(name)
+  shown = position(tab, ".landing")
+  tab.click(css(".landing"))
+  expect position(tab, ".horse-{name.lower_ascii()}") == shown
+}
+
+test "a grazing horse counts down, while its seat rides on" {
+  tab = open_for_two()
+  tab.click("Toffee")
+  expect tab.count(css(".hoofprint")) == 7 and position(tab, ".landing") == (231, 189)
+  take_turns(tab, ["Bolt", "Brake the outer ring"])
+  expect position(tab, ".pasture") == (231, 189) and tab.texts(css(".pasture")) == ["●●"]
+  expect position(tab, ".seat") == (91, 53) and tab.is_disabled("Toffee")
+
+  take_turns(tab, ["Brake the middle ring", "Brake the middle ring"])
+  take_turns(tab, ["Brake the outer ring", "Brake the outer ring"])
+  expect position(tab, ".horse-toffee") == (-91, 53) and tab.count(css(".pasture")) == 0
+}
