@@ -5,8 +5,9 @@ import ./gallop { gate_from }
 import ./game { Game }
 import ./herd { Horse }
 import ./meadow { Gate, fence_radius }
+import ./motion { pose_between }
 import ./platform { Platform }
-import ./pose { pose_of, spot_of, stall_spot }
+import ./pose { spot_of, stall_spot }
 import ./previews { BoltPreview, Pastures, RideAhead, ShiftArrows }
 import ./scenery { Field, Gateway }
 import ./session
@@ -24,31 +25,40 @@ pub view Board() {
   >
     <g on.click={session.let_go()}>
       <Field meadow={game.meadow}/>
-      <Platform game={game}/>
+      <Platform game={game} progress={session.progress}/>
       <Marks game={game}/>
       <Pastures game={game}/>
       for gate in Gate.all {
         <Gateway meadow={game.meadow} gate={gate} is_open={game.is_open(gate)}/>
       }
     </g>
-    for horse in Horse.all { <Piece horse={horse}/> }
     if session.chosen is some(horse) {
       <BoltPreview game={game} horse={horse} on.play={session.play(value)}/>
+    }
+    // A horse that bolts is drawn last, since it leaps over the others.
+    for horse in Horse.all.sorted_by(is_bolting) { <Piece horse={horse}/> }
+    if session.chosen is some(horse) {
       <RideAhead game={game} horse={horse}/>
       <ShiftArrows game={game} horse={horse} on.play={session.play(value)}/>
     }
   </svg>
 }
 
+fn is_bolting(horse: Horse) -> Bool {
+  after = session.upcoming else return false
+  session.game.stall(horse) is not none and after.stall(horse) is none
+}
+
 view Piece(horse: Horse) {
-  live pose = pose_of(session.game, horse)
+  live pose =
+    pose_between(session.game, session.upcoming else session.game, horse, session.progress)
 
   <g
     class="horse horse-{horse.name}"
     class.choosable={session.can_choose(horse)}
     class.ready={session.is_ready(horse)}
     class.chosen={session.chosen == horse}
-    transform={@pose.spot.translation()}
+    transform="{@pose.spot.translation()} scale({@pose.scale.to_fixed(2)})"
     on.click={session.choose(horse)}
   >
     <circle class="halo" r="31"/>

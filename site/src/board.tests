@@ -1,5 +1,5 @@
-import test_tabs { css }
-import ./driver { latest_moves, open_for_two, position, take_turns, whole_game }
+import test_tabs { css, wait }
+import ./driver { latest_moves, let_it_play, open_for_two, position, take_turns, whole_game }
 
 with test_tabs
 
@@ -30,6 +30,7 @@ test "a bolt ends on its preview, in the meadow or through a gate" {
   tab.click(name)
   shown = position(tab, ".landing")
   tab.click(css(".landing"))
+  let_it_play(tab)
   expect position(tab, ".horse-{name.lower_ascii()}") == shown
 }
 
@@ -44,4 +45,16 @@ test "a grazing horse counts down, while its seat rides on" {
   take_turns(tab, ["Brake the middle ring", "Brake the middle ring"])
   take_turns(tab, ["Brake the outer ring", "Brake the outer ring"])
   expect position(tab, ".horse-toffee") == (-91, 53) and tab.count(css(".pasture")) == 0
+}
+
+test "a gallop is seen on its way, and nobody can move until it's over" {
+  tab = open_for_two()
+  tab.click("Dot")
+  tab.click("Bolt")
+  wait(650ms)
+  (x, y) = position(tab, ".horse-dot")
+  expect x == 160 and -160 < y < -120
+  expect tab.count(css(".tile:not([disabled])")) == 0 and tab.count(css(".choosable")) == 0
+  wait(1s)
+  expect position(tab, ".horse-dot") == (160, -280) and tab.count(css(".choosable")) == 4
 }

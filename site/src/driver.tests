@@ -4,7 +4,7 @@
 //     inner   +2                                   Toffee 2, Velvet 4, Major 8, Comet 10
 //     middle  -3    Sun 4, Moon 11                 Dot 3, Maple 9
 //     outer   -1    Clover 0, Heart 6, Star 8      Pip 4, Duke 10
-import test_tabs { BrowserTab, css, open_tab }
+import test_tabs { BrowserTab, css, open_tab, wait }
 
 pub fn status(tab: BrowserTab) -> Text { tab.texts(css(".prompt")).join("") }
 pub fn latest_moves(tab: BrowserTab) -> List<Text> { tab.texts(css("[role=log] li")) }
@@ -21,10 +21,17 @@ fn whole(number: Str) -> Int { number.to_float()?.round().to_int() else panic("{
 
 pub fn open_for_two() -> BrowserTab { open_tab("/") }
 
+// Waits for everything to stop moving.
+pub fn let_it_play(tab: BrowserTab) {
+  tab.set_frame_rate(5)
+  wait(10s)
+}
+
 // Each turn is a horse and its button, as in "Pip: Bolt", or else a brake's button.
 pub fn take_turns(tab: BrowserTab, turns: [Text]) {
   for turn in turns {
     for label in turn.split_text(": ") { tab.click(label) }
+    let_it_play(tab)
   }
 }
 

@@ -2,17 +2,22 @@
 import ./carousel { Rate, Ring, stalls_per_ring }
 import ./game { Game }
 import ./meadow { carousel_radius }
+import ./motion { ring_degrees }
 import ./pose { degrees_per_stall }
 
 const ring_width = 54
 const bulb_count = 48
 
-pub view Platform(game: Game) {
+pub view Platform(game: Game, progress: F64) {
   <circle class="shade" cy="9" r={carousel_radius + 12}/>
   <circle class="rim" r={carousel_radius + 8}/>
   <circle class="bulbs" r={carousel_radius + 2} pathLength={bulb_count}/>
   for ring in Ring.all {
-    <g class="ring ring-{ring.name}" class.held={game.brake(ring) == :held}>
+    <g
+      class="ring ring-{ring.name}"
+      class.held={game.brake(ring) == :held}
+      transform="rotate({ring_degrees(game, ring, progress).to_fixed(1)})"
+    >
       <Floor ring={ring} rate={game.meadow.rate(ring)}/>
     </g>
   }

@@ -28,7 +28,8 @@ pub fn Spot.degrees(self) -> F64 { @y.atan2(@x) * 180.0 / pi }
 pub fn Spot.pair(self) -> Text { "{@x.to_fixed(1)} {@y.to_fixed(1)}" }
 pub fn Spot.translation(self) -> Text { "translate({@pair()})" }
 
-pub data Pose { spot: Spot, heading: Spot = Spot { x: 1.0, y: 0.0 } }
+// A horse is drawn at a larger `scale` while it leaps.
+pub data Pose { spot: Spot, heading: Spot = Spot { x: 1.0, y: 0.0 }, scale: F64 = 1.0 }
 
 // A horse is drawn facing right. One that heads left is mirrored, so that it's never upside down.
 pub fn Pose.turning(self) -> Text {

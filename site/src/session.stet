@@ -5,11 +5,16 @@ import ./herd { Horse, Side }
 import ./words
 
 pub var game = deal(1)
+
+// While something moves, `game` is still as it was, and the picture is this far on to the next.
+pub var upcoming: Game? = none
+pub var progress = 0.0
+
 pub var chosen: Horse? = none
 pub var reports: List<Text> = []
 
 // The side that a person can move just now.
-pub live playable_side = @game.mover()
+pub live playable_side = if play_out.running { none } else { @game.mover() }
 
 // The side whose horses the controls show.
 pub live seated_side = @game.mover() else Side.children
@@ -31,9 +36,59 @@ pub fn choose(horse: Horse) {
 }
 
 pub fn play(move: Move) {
-  if not can_play(move) { return }
+  if can_play(move) { play_out(move) }
+}
+
+// Shows a move, and all that follows until a person has to move again.
+action play_out(move: Move) {
+  restart if running
+
+  await show_move(move)
+  if @game.are_rings_due() { await show_rings_turning() }
+}
+
+table duration_of(move: Move) -> Duration {
+  :shift(_, _) => 500ms
+  :brake(_)    => 500ms
+  :bolt(_)     => 1300ms
+}
+
+fn show_move(move: Move) {
   @chosen = none
   @reports.push(words.report(@game, move))
-  _ = @game.play(move)
-  if @game.are_rings_due() { @game.turn_rings() }
+  var after = copy @game
+  _ = after.play(move)
+
+  // A brake shows at once, so that there's time to notice it.
+  if move is :brake(_) { @game = after }
+  await glide_to(after, duration_of(move))
+}
+
+fn show_rings_turning() {
+  var after = copy @game
+  after.turn_rings()
+  await glide_to(after, 1200ms)
+}
+
+fn glide_to(after: Game, duration: Duration) {
+  if Window.matches_media("(prefers-reduced-motion: reduce)") {
+    @game = after
+    await sleep(duration)
+    return
+  }
+
+  @upcoming = after
+  start = await Window.next_frame()
+  while @progress < 1.0 {
+    now = await Window.next_frame()
+    @progress = min((now - start) / F64(duration.ms()), 1.0)
+  }
+
+  settle_on(after)
+}
+
+fn settle_on(settled: Game) {
+  @game = settled
+  @upcoming = none
+  @progress = 0.0
 }
