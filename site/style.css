@@ -28,3 +28,5 @@
 .gate-star { --gate: #8fe3ff; --gate-ink: #075a80 }
 
 html, body { background: var(--night) }
+dialog { background: var(--paper); color: var(--ink) }
+dialog h2 { font-size: 1.6rem; font-weight: 700 }

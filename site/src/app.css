@@ -1,6 +1,6 @@
 main {
   display: grid;
-  grid-template: "stage header" 1fr "stage booth" auto "stage ." 1fr / minmax(0, max(100dvh, 600px)) 380px;
+  grid-template: "stage header" 1fr "stage booth" auto "stage footer" 1fr / minmax(0, max(100dvh, 600px)) 380px;
   justify-content: center;
   column-gap: 20px;
   min-height: 100dvh;
@@ -34,9 +34,22 @@ header p { margin: 2px 0 0; color: #bfcbdc; font-size: 0.9rem }
 
 .prompt { margin: 0; font: 700 1.3rem/1.25 var(--font-heading); text-align: center }
 
+footer {
+  grid-area: footer;
+  align-self: start;
+  display: flex;
+  flex-wrap: wrap;
+  justify-content: center;
+  gap: 2px;
+  padding-block: 8px;
+}
+footer button { gap: 5px; padding-inline: 8px; border: 0; background: none; box-shadow: none; color: var(--paper) }
+footer button:enabled:hover { background: #fff2 }
+footer p { flex-basis: 100%; margin: 0; color: #9fadc4; font-size: 0.8rem; text-align: center }
+
 @media (max-width: 860px) {
   main {
-    grid-template: "header" auto "stage" auto "booth" auto / minmax(0, 640px);
+    grid-template: "header" auto "stage" auto "booth" auto "footer" auto / minmax(0, 640px);
     align-content: start;
     padding: 0 0 12px;
   }

@@ -1,9 +1,13 @@
+import icons { Icon }
 import ./board { Board }
 import ./controls { Controls }
+import ./new_game { NewGame }
 import ./scoreboard { LatestMoves, Scoreboard }
 import ./session
 
 view Page() {
+  var is_setting_up = false
+
   <main class="light">
     <header>
       <h1>"Bolt " <i>"from the"</i> " Carousel"</h1>
@@ -16,11 +20,35 @@ view Page() {
       <Controls/>
       <LatestMoves/>
     </div>
+    <footer>
+      <button on.click={@is_setting_up = true}><Icon name={icons.ticket}/>"New game"</button>
+      <p class="setup">{setup_words()}</p>
+    </footer>
+    if @is_setting_up {
+      <NewGame
+        current={session.setup}
+        on.start={
+          session.start(value)
+          @is_setting_up = false
+        }
+        on.close={@is_setting_up = false}
+      />
+    }
   </main>
 }
 
 fn prompt() -> Text {
   if session.game.winner() is some(side) { return "The {side.name} win!" }
   side = session.game.mover() else return "The rings turn…"
-  "Your move, {side.name}."
+  if side == session.setup.page_side {
+    "The {side.name} take their turn…"
+  } else {
+    "Your move, {side.name}."
+  }
+}
+
+fn setup_words() -> Text {
+  setup = session.setup
+  if setup.page_side is none { return "Meadow {setup.meadow}, for two players" }
+  "Meadow {setup.meadow}, against a {setup.skill.name} page"
 }

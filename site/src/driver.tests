@@ -4,7 +4,7 @@
 //     inner   +2                                   Toffee 2, Velvet 4, Major 8, Comet 10
 //     middle  -3    Sun 4, Moon 11                 Dot 3, Maple 9
 //     outer   -1    Clover 0, Heart 6, Star 8      Pip 4, Duke 10
-import test_tabs { BrowserTab, css, open_tab, wait }
+import test_tabs { BrowserTab, css, open_tab, role, wait }
 
 pub fn status(tab: BrowserTab) -> Text { tab.texts(css(".prompt")).join("") }
 pub fn latest_moves(tab: BrowserTab) -> List<Text> { tab.texts(css("[role=log] li")) }
@@ -19,7 +19,18 @@ pub fn position(tab: BrowserTab, selector: Str) -> (Int, Int) {
 
 fn whole(number: Str) -> Int { number.to_float()?.round().to_int() else panic("{number}") }
 
-pub fn open_for_two() -> BrowserTab { open_tab("/") }
+pub fn start_game(tab: BrowserTab, choices: [Str], meadow: Int = 1) {
+  tab.click("New game")
+  for choice in choices { tab.click(role(:radio, choice)) }
+  tab.type("Meadow", "{meadow}")
+  tab.click("Start")
+}
+
+pub fn open_for_two() -> BrowserTab {
+  tab = open_tab("/")
+  start_game(tab, ["Two players"])
+  tab
+}
 
 // Waits for everything to stop moving.
 pub fn let_it_play(tab: BrowserTab) {

@@ -235,6 +235,14 @@ fn with_grazers_back(before: Places) -> Places {
   places
 }
 
+// The game after a move, and after the rings have turned if that move ends the round.
+pub fn Game.at_next_turn(self, move: Move) -> Game {
+  var next = self
+  if not next.play(move) { panic("the move isn't allowed") }
+  if next.are_rings_due() { next.turn_rings() }
+  next
+}
+
 pub fn Game.legal_moves(self) -> List<Move> {
   claim every move in result { @allows(move) }
 

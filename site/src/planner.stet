@@ -32,7 +32,7 @@ pub fn choose_move(game: Game, skill: Skill) -> Move? {
 
   var best: Move? = none, best_value = -victory
   for move in game.legal_moves().sorted_by(move => reluctance(game, move)) {
-    value = search.value(after(game, move), best_value, victory)
+    value = search.value(game.at_next_turn(move), best_value, victory)
     if best is none or value > best_value { (best, best_value) = (move, value) }
   }
 
@@ -49,14 +49,6 @@ fn reluctance(game: Game, move: Move) -> Int {
   }
 }
 
-// The game at the next turn.
-fn after(game: Game, move: Move) -> Game {
-  var next = game
-  _ = next.play(move)
-  if next.are_rings_due() { next.turn_rings() }
-  next
-}
-
 type Search { timetable: Timetable, side: Side, last_round: Int }
 
 // This is minimax with alpha-beta pruning. A value outside the floor and the ceiling can't matter.
@@ -71,7 +63,7 @@ fn Search.value(self, game: Game, floor: Int, ceiling: Int) -> Int {
 
   var low = floor, high = ceiling
   for move in game.legal_moves() {
-    value = @value(after(game, move), low, high)
+    value = @value(game.at_next_turn(move), low, high)
     if game.turn == :side(@side) { low = max(low, value) } else { high = min(high, value) }
     if low >= high { break }
   }

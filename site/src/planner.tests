@@ -40,12 +40,12 @@ fn plain_value(search: Search, game: Game) -> Int {
     return search.value(game, -victory, victory)
   }
 
-  values = game.legal_moves().map(move => plain_value(search, after(game, move)))
+  values = game.legal_moves().map(move => plain_value(search, game.at_next_turn(move)))
   (if game.mover() == search.side { values.max() } else { values.min() }) else panic("no move")
 }
 
 test "pruning doesn't change what a game is worth" {
-  game = after(deal(each(1..=6)), :brake(:inner))
+  game = deal(each(1..=6)).at_next_turn(:brake(:inner))
   search = Search { timetable: Timetable(game.meadow), side: :parents, last_round: 2 }
   expect search.value(game, -victory, victory) == plain_value(search, game)
 }
@@ -55,7 +55,7 @@ fn winner_of(number: Int, lively_side: Side) -> Side? {
   while choose_move(game, if game.mover() == lively_side { :lively } else { :sleepy })
       is some(move) {
     expect game.round < 60
-    game = after(game, move)
+    game = game.at_next_turn(move)
   }
 
   game.winner()

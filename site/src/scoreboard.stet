@@ -2,6 +2,7 @@
 import ./figures { Emblem }
 import ./game { horses_to_win }
 import ./herd { Side }
+import ./record { side_of_move }
 import ./session
 
 pub view Scoreboard() {
@@ -43,8 +44,7 @@ view Score(side: Side) {
 pub view LatestMoves() {
   <ol role="log" aria-label="Latest moves">
     for at in max(session.reports.size - 2, 0)..session.reports.size {
-      // The sides take turns, so a move's number says whose it was.
-      <li class="side-{Side.all[at % 2].name}">{session.reports[at]}</li>
+      <li class="side-{side_of_move(at).name}">{session.reports[at]}</li>
     }
   </ol>
 }

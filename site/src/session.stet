@@ -2,9 +2,13 @@
 import ./deal { deal }
 import ./game { Game, Move }
 import ./herd { Horse, Side }
+import ./planner { choose_move }
+import ./record { Record, Setup }
 import ./words
 
-pub var game = deal(1)
+var record = Record {}
+pub live setup = @record.setup
+pub var game = deal(@setup.meadow)
 
 // While something moves, `game` is still as it was, and the picture is this far on to the next.
 pub var upcoming: Game? = none
@@ -17,7 +21,8 @@ pub var reports: List<Text> = []
 pub live playable_side = if play_out.running { none } else { @game.mover() }
 
 // The side whose horses the controls show.
-pub live seated_side = @game.mover() else Side.children
+pub live seated_side =
+  @setup.page_side?.other() else @game.mover() else @game.winner() else Side.children
 
 pub fn can_play(move: Move) -> Bool { @playable_side is not none and @game.allows(move) }
 
@@ -39,12 +44,33 @@ pub fn play(move: Move) {
   if can_play(move) { play_out(move) }
 }
 
-// Shows a move, and all that follows until a person has to move again.
-action play_out(move: Move) {
+pub fn start(new_setup: Setup) { resume(Record { setup: new_setup }) }
+
+fn resume(from: Record) {
+  replay = from.replay()
+  @record = Record { setup: from.setup, moves: from.moves[..replay.reports.size] }
+  @reports = replay.reports
+  @chosen = none
+  settle_on(replay.game)
+  play_out(none)
+}
+
+// Shows a person's move if there is one, and all that follows until a person has to move again.
+action play_out(opening: Move?) {
   restart if running
 
-  await show_move(move)
-  if @game.are_rings_due() { await show_rings_turning() }
+  if opening is some(move) { await show_move(move) }
+  while @game.winner() is none {
+    match @game.turn {
+      :rings => await show_rings_turning()
+      :side(side) if side == @setup.page_side => {
+        // An answer that came at once would be easy to miss.
+        await sleep(400ms)
+        await show_move(choose_move(@game, @setup.skill) else never)
+      }
+      :side(_) => return
+    }
+  }
 }
 
 table duration_of(move: Move) -> Duration {
@@ -55,6 +81,7 @@ table duration_of(move: Move) -> Duration {
 
 fn show_move(move: Move) {
   @chosen = none
+  @record.moves.push(move)
   @reports.push(words.report(@game, move))
   var after = copy @game
   _ = after.play(move)

@@ -1,0 +1,50 @@
+import test_tabs { css, open_tab, wait }
+import ./driver { latest_moves, let_it_play, position, start_game, status, take_turns }
+
+with test_tabs
+
+test "the page answers a move, and its horses can't be touched meanwhile" {
+  tab = open_tab("/")
+  tab.double_click("Brake the inner ring")
+  wait(700ms)
+  expect status(tab) == "The parents take their turn…" and tab.count(css(".choosable")) == 0
+  expect tab.is_disabled("Brake the outer ring") and latest_moves(tab).size == 1
+  let_it_play(tab)
+  expect status(tab) == "Your move, children." and tab.texts(css(".round b")) == ["2"]
+}
+
+test "the page opens as the children, and beats parents who only brake" {
+  tab = open_tab("/")
+  start_game(tab, ["Parents", "Lively"], meadow: 42)
+  expect tab.is_visible("Meadow 42, against a lively page")
+  let_it_play(tab)
+  expect latest_moves(tab).size == 1
+    and tab.texts(css(".mount b")) == ["Duke", "Maple", "Major", "Velvet"]
+  for round in 0..12 {
+    if status(tab) != "Your move, parents." { break }
+    take_turns(tab, [if round % 2 == 0 { "Brake the inner ring" } else { "Brake the middle ring" }])
+  }
+
+  expect status(tab) == "The children win!"
+}
+
+test "a new game in the middle of a gallop leaves nothing of the old one" {
+  tab = open_tab("/")
+  tab.click("Dot")
+  tab.click("Bolt")
+  wait(500ms)
+  start_game(tab, [])
+  let_it_play(tab)
+  expect position(tab, ".horse-dot") == (160, 0) and latest_moves(tab) == []
+  expect tab.count(css(".choosable")) == 4
+}
+
+test "a meadow that doesn't exist can't be started, and Cancel keeps the game" {
+  tab = open_tab("/")
+  take_turns(tab, ["Brake the inner ring"])
+  tab.click("New game")
+  tab.type("Meadow", each("", "0", "10000", "oats"))
+  expect tab.is_disabled("Start")
+  tab.click("Cancel")
+  expect latest_moves(tab).size == 2 and tab.is_visible("Meadow 1, against a sleepy page")
+}
