@@ -4,6 +4,7 @@ import ./controls { Controls }
 import ./new_game { NewGame }
 import ./scoreboard { LatestMoves, Scoreboard }
 import ./session
+import ./words
 
 view Page() {
   var is_setting_up = false
@@ -21,6 +22,12 @@ view Page() {
       <LatestMoves/>
     </div>
     <footer>
+      <button disabled={not session.can_undo} on.click={session.undo()}>
+        <Icon name={icons.undo_2}/>"Undo"
+      </button>
+      <button disabled={session.playable_side is none} on.click={session.suggest()}>
+        <Icon name={icons.lightbulb}/>"Hint"
+      </button>
       <button on.click={@is_setting_up = true}><Icon name={icons.ticket}/>"New game"</button>
       <p class="setup">{setup_words()}</p>
     </footer>
@@ -38,6 +45,7 @@ view Page() {
 }
 
 fn prompt() -> Text {
+  if session.hint is some(move) { return words.advice(move) }
   if session.game.winner() is some(side) { return "The {side.name} win!" }
   side = session.game.mover() else return "The rings turn…"
   if side == session.setup.page_side {

@@ -35,4 +35,5 @@ legend { margin-bottom: 6px; padding: 0; color: var(--faded-ink); font-size: 0.8
 .tile.ready { background: #ffe58a }
 .tile.held { background: var(--steel) }
 .tile:enabled[aria-pressed="true"] { border-color: var(--side); box-shadow: 0 0 0 2px var(--side) }
+.tile.hinted { border-color: #17642c; box-shadow: 0 0 0 3px #3fa35b }
 .mount svg { width: 58px; height: 44px }

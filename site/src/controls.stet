@@ -80,6 +80,7 @@ view HorseMoves(horse: Horse) {
 view MoveButton(move: Move, outlook: Str, children: view(), ...button) {
   <button
     class="tile"
+    class.hinted={session.hint == move}
     aria-description={outlook}
     disabled={not session.can_play(move)}
     on.click={session.play(move)}

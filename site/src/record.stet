@@ -28,3 +28,14 @@ pub fn Record.replay(self) -> Replay {
 
   Replay { game, reports }
 }
+
+// The record as it was just before a person's latest move, or none if they haven't made one.
+pub fn Record.taken_back(self) -> Record? {
+  for index in reverse 0..@moves.size {
+    if side_of_move(index) != @setup.page_side {
+      return Record { setup: @setup, moves: @moves[..index] }
+    }
+  }
+
+  none
+}

@@ -15,6 +15,7 @@ pub var upcoming: Game? = none
 pub var progress = 0.0
 
 pub var chosen: Horse? = none
+pub var hint: Move? = none
 pub var reports: List<Text> = []
 
 // The side that a person can move just now.
@@ -24,6 +25,8 @@ pub live playable_side = if play_out.running { none } else { @game.mover() }
 pub live seated_side =
   @setup.page_side?.other() else @game.mover() else @game.winner() else Side.children
 
+pub live can_undo = @record.taken_back() is not none
+
 pub fn can_play(move: Move) -> Bool { @playable_side is not none and @game.allows(move) }
 
 pub fn can_choose(horse: Horse) -> Bool {
@@ -32,12 +35,22 @@ pub fn can_choose(horse: Horse) -> Bool {
 
 pub fn is_ready(horse: Horse) -> Bool { can_choose(horse) and @game.can_score(horse) }
 
-pub fn let_go() { @chosen = none }
+pub fn let_go() {
+  @chosen = none
+  @hint = none
+}
 
 // Choosing a horse again lets it go.
 pub fn choose(horse: Horse) {
   if not can_choose(horse) { return }
   @chosen = if @chosen == horse { none } else { horse }
+  @hint = none
+}
+
+pub fn suggest() {
+  if @playable_side is none { return }
+  @hint = choose_move(@game, :cunning)
+  @chosen = @hint?.horse()
 }
 
 pub fn play(move: Move) {
@@ -46,11 +59,15 @@ pub fn play(move: Move) {
 
 pub fn start(new_setup: Setup) { resume(Record { setup: new_setup }) }
 
+pub fn undo() {
+  if @record.taken_back() is some(earlier) { resume(earlier) }
+}
+
 fn resume(from: Record) {
   replay = from.replay()
   @record = Record { setup: from.setup, moves: from.moves[..replay.reports.size] }
   @reports = replay.reports
-  @chosen = none
+  let_go()
   settle_on(replay.game)
   play_out(none)
 }
@@ -80,7 +97,7 @@ table duration_of(move: Move) -> Duration {
 }
 
 fn show_move(move: Move) {
-  @chosen = none
+  let_go()
   @record.moves.push(move)
   @reports.push(words.report(@game, move))
   var after = copy @game

@@ -1,5 +1,7 @@
 import test_tabs { css, open_tab, wait }
-import ./driver { latest_moves, let_it_play, position, start_game, status, take_turns }
+import ./driver {
+  latest_moves, let_it_play, open_for_two, position, start_game, status, take_turns, whole_game,
+}
 
 with test_tabs
 
@@ -47,4 +49,29 @@ test "a meadow that doesn't exist can't be started, and Cancel keeps the game" {
   expect tab.is_disabled("Start")
   tab.click("Cancel")
   expect latest_moves(tab).size == 2 and tab.is_visible("Meadow 1, against a sleepy page")
+}
+
+test "Undo goes back to the person's turn, whatever is moving at the time" {
+  tab = open_tab("/")
+  expect tab.is_disabled("Undo")
+  tab.click("Dot")
+  tab.click("Bolt")
+  wait(each(500ms, 1500ms, 2s, 3s, 6s))
+  tab.click("Undo")
+  let_it_play(tab)
+  expect (position(tab, ".horse-dot"), position(tab, ".horse-maple")) == ((160, 0), (-160, 0))
+  expect status(tab) == "Your move, children."
+    and latest_moves(tab) == []
+    and tab.is_disabled("Undo")
+}
+
+test "a hint points out a move without making it, and a win can be undone" {
+  tab = open_for_two()
+  take_turns(tab, whole_game[..10])
+  tab.click("Hint")
+  expect status(tab) == "Try letting Dot bolt." and tab.texts(css(".hinted b")) == ["Bolt"]
+  take_turns(tab, ["Bolt"])
+  expect status(tab) == "The children win!"
+  tab.click("Undo")
+  expect status(tab) == "Your move, children." and tab.count(css(".gate-heart.open")) == 1
 }

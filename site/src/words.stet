@@ -54,6 +54,14 @@ pub fn ring_outlook(game: Game, ring: Ring) -> Text {
   }
 }
 
+pub fn advice(move: Move) -> Text {
+  match move {
+    :shift(horse, way) => "Try shifting {horse.title} {way.name}."
+    :brake(ring) => "Try braking the {ring.name} ring."
+    :bolt(horse) => "Try letting {horse.title} bolt."
+  }
+}
+
 // Tells of a move in the past tense, given the game as it was before the move.
 pub fn report(game: Game, move: Move) -> Text {
   match move {
