@@ -249,7 +249,6 @@ pub fn Game.legal_moves(self) -> List<Move> {
   all_moves.filter(move => @allows(move))
 }
 
-// Bolts come first, since a search is quickest if it tries the strongest moves early.
 const all_moves: List<Move> = Horse.all.map(horse => Move.bolt(horse))
   + Horse.all.flat_map(horse => Way.all.map(way => Move.shift(horse, way)))
   + Ring.all.map(ring => Move.brake(ring))

@@ -31,7 +31,7 @@ pub fn choose_move(game: Game, skill: Skill) -> Move? {
   }
 
   var best: Move? = none, best_value = -victory
-  for move in game.legal_moves().sorted_by(move => reluctance(game, move)) {
+  for move in likeliest_moves_first(game) {
     value = search.value(game.at_next_turn(move), best_value, victory)
     if best is none or value > best_value { (best, best_value) = (move, value) }
   }
@@ -39,7 +39,13 @@ pub fn choose_move(game: Game, skill: Skill) -> Move? {
   best
 }
 
-// Among moves that are equally good, the page makes the one that looks the most sensible.
+// Among moves that are equally good, the page then makes the one that looks the most sensible. A
+// search also prunes more if it meets the strong moves early.
+fn likeliest_moves_first(game: Game) -> List<Move> {
+  ranked = game.legal_moves().map(move => (reluctance(game, move), move))
+  ranked.sorted_by(((rank, _)) => rank).map(((_, move)) => move)
+}
+
 fn reluctance(game: Game, move: Move) -> Int {
   match move {
     :bolt(horse) if game.can_score(horse) => 0
@@ -62,7 +68,7 @@ fn Search.value(self, game: Game, floor: Int, ceiling: Int) -> Int {
   if game.round > @last_round { return @estimate(game) }
 
   var low = floor, high = ceiling
-  for move in game.legal_moves() {
+  for move in likeliest_moves_first(game) {
     value = @value(game.at_next_turn(move), low, high)
     if game.turn == :side(@side) { low = max(low, value) } else { high = min(high, value) }
     if low >= high { break }
@@ -108,8 +114,9 @@ fn Search.soonest(
       :home(_) => continue
     }
 
+    rounds_to_gates = @timetable.rounds_from(stall)
     for gate in gates {
-      rounds = max(delay + @timetable.rounds_to(gate, stall), next_free_round[Int(horse.side)])
+      rounds = max(delay + rounds_to_gates[Int(gate)], next_free_round[Int(horse.side)])
       if rounds < (best?.rounds else Int.max_value()) { best = Prospect { horse, gate, rounds } }
     }
   }

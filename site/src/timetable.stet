@@ -12,12 +12,12 @@ pub type Timetable { rounds: List<List<Int>> }
 const out_of_reach = 99
 
 pub fn Timetable.new(meadow: Meadow) -> Timetable {
-  Timetable { rounds: Gate.all.map(gate => rounds_from_each_stall(meadow, gate)) }
+  columns = Gate.all.map(gate => rounds_from_each_stall(meadow, gate))
+  Timetable { rounds: all_stalls.map(stall => columns.map(column => column[index_of(stall)])) }
 }
 
-pub fn Timetable.rounds_to(self, gate: Gate, from: Stall) -> Int {
-  @rounds[Int(gate)][index_of(from)]
-}
+// Has a number for each gate, in the order of Gate.all.
+pub fn Timetable.rounds_from(self, stall: Stall) -> [Int] { @rounds[index_of(stall)] }
 
 fn index_of(stall: Stall) -> Int { Int(stall.ring) * stalls_per_ring + stall.hour }
 

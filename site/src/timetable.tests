@@ -2,13 +2,13 @@ import ./samples { game_with, inner, middle, outer, square_meadow }
 
 test "the timetable counts the rounds of the best way, shifts and all" {
   timetable = Timetable(square_meadow)
-  expect timetable.rounds_to(:sun, outer(0)) == 0
-  expect timetable.rounds_to(:sun, outer(10)) == 2
-  expect timetable.rounds_to(:sun, middle(11)) == 1
-  expect timetable.rounds_to(:sun, inner(1)) == 2
+  expect timetable.rounds_from(outer(0))[Int(Gate.sun)] == 0
+  expect timetable.rounds_from(outer(10))[Int(Gate.sun)] == 2
+  expect timetable.rounds_from(middle(11))[Int(Gate.sun)] == 1
+  expect timetable.rounds_from(inner(1))[Int(Gate.sun)] == 2
 
   // A horse that has just missed the mark ducks into the middle ring, which carries it back.
-  expect timetable.rounds_to(:sun, outer(1)) == 2
+  expect timetable.rounds_from(outer(1))[Int(Gate.sun)] == 2
 }
 
 test "a horse's next alignment skips the gates that are taken" {
