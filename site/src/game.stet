@@ -1,4 +1,5 @@
 // The rules of play. In each round the children move, the parents move, and then the rings turn.
+import json { Json }
 import ./carousel { Ring, Stall, Way }
 import ./gallop { Gallop, Obstacles, trace_gallop }
 import ./herd { Grazing, Horse, Place, Places, Side, are_apart }
@@ -8,6 +9,8 @@ pub const horses_to_win = 3
 pub const grazing_rounds = 3
 
 pub type Move = shift(Horse, Way) | brake(Ring) | bolt(Horse)
+pub Move is Json
+
 pub type Turn = side(Side) | rings
 
 // A brake has to cool for a round after it's used, so that nobody can hold a ring for ever.

@@ -1,4 +1,5 @@
 // A game is recorded as its setup and its moves, and everything else is worked out from those.
+import json { Json }
 import ./deal { MeadowNumber, deal }
 import ./game { Game, Move }
 import ./herd { Side }
@@ -7,8 +8,10 @@ import ./words
 
 // `page_side` is none when two people play.
 pub data Setup { meadow: MeadowNumber = 1, page_side: Side? = :parents, skill: Skill = :sleepy }
+pub Setup is Json
 
 pub data Record { setup: Setup = Setup {}, moves: List<Move> = [] }
+pub Record is Json
 
 // There's a report for each move that was played.
 pub data Replay { game: Game, reports: List<Text> }

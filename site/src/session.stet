@@ -1,4 +1,5 @@
 // The game that's being played, and all that can change it.
+import storage
 import ./deal { deal }
 import ./game { Game, Move }
 import ./herd { Horse, Side }
@@ -6,7 +7,10 @@ import ./planner { choose_move }
 import ./record { Record, Setup }
 import ./words
 
-var record = Record {}
+// Each tab plays its own game. The one that changed last is the one that a reload brings back.
+live saved = storage.slot("game", Record {})
+
+var record = @saved.value
 pub live setup = @record.setup
 pub var game = deal(@setup.meadow)
 
@@ -57,10 +61,17 @@ pub fn play(move: Move) {
   if can_play(move) { play_out(move) }
 }
 
-pub fn start(new_setup: Setup) { resume(Record { setup: new_setup }) }
+task resume_saved_game { resume(@saved.value) }
+
+pub fn start(new_setup: Setup) {
+  resume(Record { setup: new_setup })
+  @saved.set(@record)
+}
 
 pub fn undo() {
-  if @record.taken_back() is some(earlier) { resume(earlier) }
+  earlier = @record.taken_back() else return
+  resume(earlier)
+  @saved.set(@record)
 }
 
 fn resume(from: Record) {
@@ -99,6 +110,7 @@ table duration_of(move: Move) -> Duration {
 fn show_move(move: Move) {
   let_go()
   @record.moves.push(move)
+  @saved.set(@record)
   @reports.push(words.report(@game, move))
   var after = copy @game
   _ = after.play(move)

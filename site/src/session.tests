@@ -75,3 +75,35 @@ test "a hint points out a move without making it, and a win can be undone" {
   tab.click("Undo")
   expect status(tab) == "Your move, children." and tab.count(css(".gate-heart.open")) == 1
 }
+
+test "a reload in the middle of a gallop keeps the move, and the page still answers it" {
+  tab = open_tab("/")
+  tab.click("Dot")
+  tab.click("Bolt")
+  wait(300ms)
+  tab.reload()
+  let_it_play(tab)
+  expect position(tab, ".horse-dot") == (160, -280) and tab.texts(css(".round b")) == ["2"]
+  tab.click("Undo")
+  tab.reload()
+  expect latest_moves(tab) == []
+}
+
+test "two tabs keep their own games, and a reload brings back the later one" {
+  (first, second) = (open_tab("/"), open_tab("/"))
+  first.click("Brake the inner ring")
+  start_game(second, ["Two players"], meadow: 7)
+  let_it_play(first)
+  expect latest_moves(first).size == 2 and latest_moves(second) == []
+  take_turns(second, ["Brake the outer ring"])
+  first.reload()
+  expect first.is_visible("Meadow 7, for two players")
+  expect latest_moves(first) == ["The children braked the outer ring."]
+}
+
+test "a damaged save gives a fresh game" {
+  tab = open_tab("/")
+  tab.store(:local, "game", each("neigh", `{"setup":{"meadow":0},"moves":[]}`))
+  tab.reload()
+  expect tab.is_visible("Meadow 1, against a sleepy page") and status(tab) == "Your move, children."
+}
