@@ -1,4 +1,5 @@
-// Puts the whole picture together.
+// Puts the whole picture together. All that can be clicked here also has a button in controls.stet,
+// which is what a keyboard or a screen reader uses.
 import ./carousel { all_stalls }
 import ./figures { Emblem, WoodenHorse }
 import ./gallop { gate_from }
@@ -23,9 +24,9 @@ pub view Board() {
     role="img"
     aria-label="The carousel in its meadow"
   >
-    <g on.click={session.let_go()}>
+    <g role="presentation" on.click={session.let_go()}>
       <Field meadow={game.meadow}/>
-      <Platform game={game} progress={session.progress}/>
+      <Platform game={game} progress={session.progress} considered={session.considered}/>
       <Marks game={game}/>
       <Pastures game={game}/>
       for gate in Gate.all {
@@ -38,10 +39,21 @@ pub view Board() {
     // A horse that bolts is drawn last, since it leaps over the others.
     for horse in Horse.all.sorted_by(is_bolting) { <Piece horse={horse}/> }
     if session.chosen is some(horse) {
-      <RideAhead game={game} horse={horse}/>
-      <ShiftArrows game={game} horse={horse} on.play={session.play(value)}/>
+      <RideAhead game={with_considered_shift(game)} horse={horse}/>
+      <ShiftArrows
+        game={game}
+        horse={horse}
+        on.consider={session.consider(value)}
+        on.play={session.play(value)}
+      />
     }
   </svg>
+}
+
+fn with_considered_shift(game: Game) -> Game {
+  var shifted = game
+  if session.considered is some(:shift(horse, way)) { _ = shifted.play(:shift(horse, way)) }
+  shifted
 }
 
 fn is_bolting(horse: Horse) -> Bool {
@@ -59,6 +71,7 @@ view Piece(horse: Horse) {
     class.ready={session.is_ready(horse)}
     class.chosen={session.chosen == horse}
     transform="{@pose.spot.translation()} scale({@pose.scale.to_fixed(2)})"
+    role="presentation"
     on.click={session.choose(horse)}
   >
     <circle class="halo" r="31"/>

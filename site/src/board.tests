@@ -58,3 +58,13 @@ test "a gallop is seen on its way, and nobody can move until it's over" {
   wait(1s)
   expect position(tab, ".horse-dot") == (160, -280) and tab.count(css(".choosable")) == 4
 }
+
+test "resting on a move shows what it would do" {
+  tab = open_for_two()
+  tab.click("Toffee")
+  tab.hover(css(each(".shift-outward", "[aria-label='Shift outward']")))
+  expect position(tab, ".stop[data-rounds='1']") == position(tab, ".gate-moon .mark")
+  tab.hover("Brake the middle ring")
+  expect position(tab, ".stop[data-rounds='1']") == (91, 53)
+  expect tab.count(css(".considered")) == 1 and tab.count(css(".ring-middle.considered")) == 1
+}

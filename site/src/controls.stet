@@ -84,6 +84,10 @@ view MoveButton(move: Move, outlook: Str, children: view(), ...button) {
     aria-description={outlook}
     disabled={not session.can_play(move)}
     on.click={session.play(move)}
+    on.pointerenter={session.consider(move)}
+    on.pointerleave={session.consider(none)}
+    on.focus={session.consider(move)}
+    on.blur={session.consider(none)}
     ...
   >
     <b>children()</b>

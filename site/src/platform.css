@@ -5,6 +5,7 @@
 .boards { fill: none; stroke: var(--wood); transition: stroke 0.3s }
 .divider { stroke: #6b2f25; stroke-width: 1.5; opacity: 0.45 }
 .chevrons { fill: none; stroke: #6b2f25; stroke-width: 2.5; stroke-linecap: round; stroke-linejoin: round; opacity: 0.4 }
+.considered .boards { stroke: color-mix(in srgb, var(--wood), var(--steel) 60%) }
 .held .boards { stroke: var(--steel) }
 .held .chevrons { opacity: 0.12 }
 

@@ -1,6 +1,6 @@
 // Draws the carousel itself.
 import ./carousel { Rate, Ring, stalls_per_ring }
-import ./game { Game }
+import ./game { Game, Move }
 import ./meadow { carousel_radius }
 import ./motion { ring_degrees }
 import ./pose { degrees_per_stall }
@@ -8,7 +8,7 @@ import ./pose { degrees_per_stall }
 const ring_width = 54
 const bulb_count = 48
 
-pub view Platform(game: Game, progress: F64) {
+pub view Platform(game: Game, progress: F64, considered: Move?) {
   <circle class="shade" cy="9" r={carousel_radius + 12}/>
   <circle class="rim" r={carousel_radius + 8}/>
   <circle class="bulbs" r={carousel_radius + 2} pathLength={bulb_count}/>
@@ -16,6 +16,7 @@ pub view Platform(game: Game, progress: F64) {
     <g
       class="ring ring-{ring.name}"
       class.held={game.brake(ring) == :held}
+      class.considered={considered == :brake(ring)}
       transform="rotate({ring_degrees(game, ring, progress).to_fixed(1)})"
     >
       <Floor ring={ring} rate={game.meadow.rate(ring)}/>

@@ -23,7 +23,12 @@ pub view BoltPreview(game: Game, horse: Horse, on.play: Move) {
       transform="{spot_of(lane.hoofprint(stride)).translation()} {end.turning()}"
     />
   }
-  <g class="landing" transform={end.spot.translation()} on.click={on.play(:bolt(horse))}>
+  <g
+    class="landing"
+    role="presentation"
+    transform={end.spot.translation()}
+    on.click={on.play(:bolt(horse))}
+  >
     <circle r="39"/>
     <g class="phantom"><WoodenHorse horse={horse}/></g>
     <rect x="-31" y="24" width="62" height="26" rx="13"/>
@@ -31,14 +36,17 @@ pub view BoltPreview(game: Game, horse: Horse, on.play: Move) {
   </g>
 }
 
-pub view ShiftArrows(game: Game, horse: Horse, on.play: Move) {
+pub view ShiftArrows(game: Game, horse: Horse, on.play: Move, on.consider: Move?) {
   for way in Way.all {
     target = game.shift_target(horse, way) else continue
     degrees = F64(target.hour) * degrees_per_stall + (if way == :inward { 180.0 } else { 0.0 })
     <g
       class="shift shift-{way.name} side-{horse.side.name}"
       transform="{stall_spot(target).translation()} rotate({degrees})"
+      role="presentation"
       on.click={on.play(:shift(horse, way))}
+      on.pointerenter={on.consider(:shift(horse, way))}
+      on.pointerleave={on.consider(none)}
     >
       <circle class="reach" r="27"/>
       <circle r="17"/>

@@ -20,6 +20,10 @@ pub var progress = 0.0
 
 pub var chosen: Horse? = none
 pub var hint: Move? = none
+
+// The move that the pointer or the focus is resting on.
+pub var considered: Move? = none
+
 pub var reports: List<Text> = []
 
 // The side that a person can move just now.
@@ -42,19 +46,26 @@ pub fn is_ready(horse: Horse) -> Bool { can_choose(horse) and @game.can_score(ho
 pub fn let_go() {
   @chosen = none
   @hint = none
+  @considered = none
+}
+
+pub fn consider(move: Move?) {
+  @considered = if move is some(offered) and can_play(offered) { move } else { none }
 }
 
 // Choosing a horse again lets it go.
 pub fn choose(horse: Horse) {
   if not can_choose(horse) { return }
-  @chosen = if @chosen == horse { none } else { horse }
-  @hint = none
+  was_chosen = @chosen == horse
+  let_go()
+  if not was_chosen { @chosen = horse }
 }
 
 pub fn suggest() {
   if @playable_side is none { return }
   @hint = choose_move(@game, :cunning)
   @chosen = @hint?.horse()
+  @considered = @hint
 }
 
 pub fn play(move: Move) {
