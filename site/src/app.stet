@@ -1,6 +1,7 @@
 import icons { Icon }
 import ./board { Board }
 import ./controls { Controls }
+import ./finale { Finale }
 import ./new_game { NewGame }
 import ./scoreboard { LatestMoves, Scoreboard }
 import ./session
@@ -14,7 +15,10 @@ view Page() {
       <h1>"Bolt " <i>"from the"</i> " Carousel"</h1>
       <p>"The first to get three horses through the gates wins."</p>
     </header>
-    <div class="stage"><Board/></div>
+    <div class="stage">
+      <Board/>
+      if session.game.winner() is some(winner) { <Finale winner={winner}/> }
+    </div>
     <div class="booth">
       <Scoreboard/>
       <p class="prompt" role="status">{prompt()}</p>

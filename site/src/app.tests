@@ -57,3 +57,13 @@ test "a whole game" {
     == ["Velvet bolted through the Sun gate!", "Dot bolted through the Heart gate!"]
   expect tab.count(css(".tile:not([disabled])")) == 0
 }
+
+test "the finale gives the result, and offers this meadow or another" {
+  tab = open_for_two()
+  take_turns(tab, whole_game)
+  expect tab.is_visible("Hooray for the children!") and tab.is_visible("3 gates to 2, in 6 rounds.")
+  offer = each("This one again", "Another meadow")
+  tab.click(offer)
+  expect tab.is_visible("Meadow 1, for two players") == (offer == "This one again")
+  expect tab.count(css(".finale")) == 0 and tab.count(css(".gateway.open")) == 5
+}
