@@ -2,6 +2,7 @@ import icons { Icon }
 import ./board { Board }
 import ./controls { Controls }
 import ./finale { Finale }
+import ./help { Help }
 import ./new_game { NewGame }
 import ./scoreboard { LatestMoves, Scoreboard }
 import ./session
@@ -9,6 +10,7 @@ import ./words
 
 view Page() {
   var is_setting_up = false
+  var shows_help = false
 
   <main class="light">
     <header>
@@ -33,8 +35,10 @@ view Page() {
         <Icon name={icons.lightbulb}/>"Hint"
       </button>
       <button on.click={@is_setting_up = true}><Icon name={icons.ticket}/>"New game"</button>
+      <button on.click={@shows_help = true}><Icon name={icons.book_open}/>"Rules"</button>
       <p class="setup">{setup_words()}</p>
     </footer>
+    if @shows_help { <Help on.close={@shows_help = false}/> }
     if @is_setting_up {
       <NewGame
         current={session.setup}

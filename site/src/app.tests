@@ -67,3 +67,11 @@ test "the finale gives the result, and offers this meadow or another" {
   expect tab.is_visible("Meadow 1, for two players") == (offer == "This one again")
   expect tab.count(css(".finale")) == 0 and tab.count(css(".gateway.open")) == 5
 }
+
+test "the rules open and close" {
+  tab = open_tab("/")
+  tab.click("Rules")
+  expect tab.has_text(css(".help"), "7 strides from the inner ring, 10 from the middle and 13 from")
+  tab.click("Let's ride")
+  expect tab.count(css(".help")) == 0
+}

@@ -17,7 +17,9 @@
 .vacant { fill: none; stroke: currentColor; stroke-width: 2; stroke-dasharray: 4 4.9; opacity: 0.6 }
 .rosette circle { fill: var(--gate); stroke: white; stroke-width: 2 }
 
-ol { min-height: 3em; margin: 0; padding: 0; font-size: 0.9rem; line-height: 1.5; list-style: none }
+.latest { min-height: 3em; font-size: 0.9rem; line-height: 1.5 }
+.no-moves { margin: 0; color: var(--faded-ink); text-align: center; text-wrap: balance }
+ol { margin: 0; padding: 0; list-style: none }
 li { margin: 0; color: var(--faded-ink) }
 li:last-child { color: var(--ink) }
 li::before { content: "● " / ""; color: var(--side) }

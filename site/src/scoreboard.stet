@@ -42,9 +42,16 @@ view Score(side: Side) {
 }
 
 pub view LatestMoves() {
-  <ol role="log" aria-label="Latest moves">
-    for at in max(session.reports.size - 2, 0)..session.reports.size {
-      <li class="side-{side_of_move(at).name}">{session.reports[at]}</li>
+  <div class="latest">
+    if session.reports.is_empty() {
+      <p class="no-moves">
+        "When both sides have moved, each ring turns one stall for each of its chevrons."
+      </p>
     }
-  </ol>
+    <ol role="log" aria-label="Latest moves">
+      for at in max(session.reports.size - 2, 0)..session.reports.size {
+        <li class="side-{side_of_move(at).name}">{session.reports[at]}</li>
+      }
+    </ol>
+  </div>
 }
