@@ -75,3 +75,20 @@ test "the rules open and close" {
   tab.click("Let's ride")
   expect tab.count(css(".help")) == 0
 }
+
+test "the tip tells of a chance or a threat" {
+  tab = open_for_two()
+  var tips = List<Text>()
+  for turn in whole_game[..5] {
+    tips += tab.texts(css(".moves p"))
+    take_turns(tab, [turn])
+  }
+
+  expect tips == [
+    "Steer a horse onto a colored mark, then bolt through that mark's gate.",
+    "Look out! Toffee will be on the Moon mark next round.",
+    "Toffee is on a mark, with a clear run. Pick Toffee, and bolt!",
+    "Steer a horse onto a colored mark, then bolt through that mark's gate.",
+    "Look out! Duke is on the Star mark.",
+  ]
+}

@@ -17,7 +17,9 @@ pub view Controls() {
       if session.chosen is some(horse) {
         <HorseMoves horse={horse}/>
       } else {
-        <p>"Steer a horse onto a colored mark, then bolt through that mark's gate."</p>
+        <p>
+          if session.playable_side is some(side) { {words.tip(session.game, side)} }
+        </p>
       }
     </div>
   </fieldset>

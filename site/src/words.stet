@@ -2,7 +2,7 @@
 import ./carousel { Ring, Way }
 import ./gallop { Ending }
 import ./game { Game, Move }
-import ./herd { Horse }
+import ./herd { Horse, Side }
 import ./timetable { next_alignment }
 
 // What lies ahead for a horse that's left alone.
@@ -52,6 +52,25 @@ pub fn ring_outlook(game: Game, ring: Ring) -> Text {
     :cooling => "Brake cooling"
     :off => "{if rate > 0 { "↻" } else { "↺" }} {rate.abs()} a round"
   }
+}
+
+// The most pressing thing that a side should know before it picks a horse.
+pub fn tip(game: Game, side: Side) -> Text {
+  if side.horses().first_where(horse => game.can_score(horse)) is some(ready) {
+    return "{ready.title} is on a mark, with a clear run. Pick {ready.title}, and bolt!"
+  }
+
+  for rival in side.other().horses() {
+    alignment = next_alignment(game, rival) else continue
+    mark = "on the {alignment.gate.title} mark"
+    if alignment.rounds == 0 and game.can_score(rival) {
+      return "Look out! {rival.title} is {mark}."
+    }
+
+    if alignment.rounds == 1 { return "Look out! {rival.title} will be {mark} next round." }
+  }
+
+  "Steer a horse onto a colored mark, then bolt through that mark's gate."
 }
 
 pub fn advice(move: Move) -> Text {
