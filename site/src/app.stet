@@ -4,6 +4,7 @@ import ./controls { Controls }
 import ./finale { Finale }
 import ./help { Help }
 import ./new_game { NewGame }
+import ./organ
 import ./scoreboard { LatestMoves, Scoreboard }
 import ./session
 import ./words
@@ -36,6 +37,9 @@ view Page() {
       </button>
       <button on.click={@is_setting_up = true}><Icon name={icons.ticket}/>"New game"</button>
       <button on.click={@shows_help = true}><Icon name={icons.book_open}/>"Rules"</button>
+      <button aria-label="Sound" aria-pressed={organ.is_on} on.click={organ.toggle()}>
+        <Icon name={if organ.is_on { icons.volume_2 } else { icons.volume_x }}/>
+      </button>
       <p class="setup">{setup_words()}</p>
     </footer>
     if @shows_help { <Help on.close={@shows_help = false}/> }

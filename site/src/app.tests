@@ -41,8 +41,10 @@ test "the rings turn once both sides have moved, apart from one that's braked" {
   expect tab.texts(css(".round b")) == ["2"] and tab.is_disabled("Brake the inner ring")
 }
 
-test "a whole game" {
+test "a whole game, with the sound on" {
   tab = open_for_two()
+  tab.click("Sound")
+  expect tab.attribute("Sound", "aria-pressed") == "true"
   take_turns(tab, whole_game[..3])
   expect tab.is_visible(role(:img, "Children: 1 of 3"))
     and tab.is_visible(role(:img, "Parents: 0 of 3"))

@@ -3,8 +3,10 @@ import storage
 import ./deal { deal }
 import ./game { Game, Move }
 import ./herd { Horse, Side }
+import ./organ
 import ./planner { choose_move }
 import ./record { Record, Setup }
+import ./tunes
 import ./words
 
 // Each tab plays its own game. The one that changed last is the one that a reload brings back.
@@ -123,15 +125,18 @@ fn show_move(move: Move) {
   @record.moves.push(move)
   @saved.set(@record)
   @reports.push(words.report(@game, move))
+  organ.play(tunes.tune_of(@game, move))
   var after = copy @game
   _ = after.play(move)
 
   // A brake shows at once, so that there's time to notice it.
   if move is :brake(_) { @game = after }
   await glide_to(after, duration_of(move))
+  if @game.winner() is not none { organ.play(tunes.fanfare) }
 }
 
 fn show_rings_turning() {
+  organ.play(tunes.waltz_of(@game.round))
   var after = copy @game
   after.turn_rings()
   await glide_to(after, 1200ms)
