@@ -3,6 +3,7 @@ import ./board { Board }
 import ./controls { Controls }
 import ./finale { Finale }
 import ./help { Help }
+import ./keys
 import ./new_game { NewGame }
 import ./organ
 import ./scoreboard { LatestMoves, Scoreboard }
@@ -13,7 +14,7 @@ view Page() {
   var is_setting_up = false
   var shows_help = false
 
-  <main class="light">
+  <main class="light" on.keydown={keys.press(event)}>
     <header>
       <h1>"Bolt " <i>"from the"</i> " Carousel"</h1>
       <p>"The first to get three horses through the gates wins."</p>

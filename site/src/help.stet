@@ -1,9 +1,11 @@
 // The rules, as a player reads them.
 import icons { Icon }
 import widgets/dialog
+import widgets/shortcuts
 import ./carousel { Ring }
 import ./figures { Emblem, WoodenHorse }
 import ./game { grazing_rounds }
+import ./keys
 
 pub view Help(on.close) {
   <dialog.Dialog aria-label="How to play" class="help" on.close={on.close()}>
@@ -36,6 +38,10 @@ pub view Help(on.close) {
       "After {grazing_rounds} rounds it trots back to its seat, or waits until that's free. "
       "So a short bolt from the inner ring can spoil a rival's run."
     </p>
+    <details class="wide-only">
+      <summary>"Keys"</summary>
+      <shortcuts.Sheet commands={keys.commands}/>
+    </details>
     <footer><button class="primary" on.click={on.close()}>"Let's ride"</button></footer>
   </dialog.Dialog>
 }
