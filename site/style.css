@@ -29,4 +29,4 @@
 
 html, body { background: var(--night) }
 dialog { background: var(--paper); color: var(--ink) }
-dialog h2 { font-size: 1.6rem; font-weight: 700 }
+dialog h2 { font: 700 1.7rem/1.2 var(--font-heading) }

@@ -47,13 +47,15 @@ footer button { gap: 5px; padding-inline: 8px; border: 0; background: none; box-
 footer button:enabled:hover { background: #fff2 }
 footer p { flex-basis: 100%; margin: 0; color: #9fadc4; font-size: 0.8rem; text-align: center }
 
+/* On a phone the board and the buttons have to be on the screen together. */
 @media (max-width: 860px) {
   main {
-    grid-template: "header" auto "stage" auto "booth" auto "footer" auto / minmax(0, 640px);
+    grid-template: "header" auto "stage" auto "booth" auto "footer" auto / minmax(0, clamp(390px, 100dvh - 420px, 720px));
     align-content: start;
     padding: 0 0 12px;
   }
   header { padding-bottom: 0 }
   h1 { font-size: 1.7rem }
-  .booth { margin-inline: 8px; padding-inline: 10px }
+  .booth { gap: 8px; margin-inline: 8px; padding: 32px 10px 10px }
+  .prompt { font-size: 1.15rem }
 }

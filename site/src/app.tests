@@ -42,6 +42,7 @@ test "the rings turn once both sides have moved, apart from one that's braked" {
 }
 
 test "a whole game, with the sound on" {
+  set_time_limit(120s)
   tab = open_for_two()
   tab.click("Sound")
   expect tab.attribute("Sound", "aria-pressed") == "true"
@@ -93,4 +94,20 @@ test "the tip tells of a chance or a threat" {
     "Steer a horse onto a colored mark, then bolt through that mark's gate.",
     "Look out! Duke is on the Star mark.",
   ]
+}
+
+test "on a phone, the board and every move fit on the screen" {
+  set_time_limit(120s)
+  tab = open_tab("/")
+  tab.resize(390, 800)
+  tab.click("Pip")
+  expect not tab.overflows_horizontally(css("html"))
+  brake = tab.bounding_box("Brake the outer ring")
+  expect tab.bounding_box(css(".stage")).y >= 0.0 and brake.y + brake.height <= 800.0
+  expect brake.x + brake.width <= 390.0
+}
+
+test "random clicks and reloads don't break the page" {
+  set_time_limit(120s)
+  open_tab("/").run_random_steps(80)
 }

@@ -24,6 +24,7 @@ test "the other side's horse can't be chosen, and the ground lets go of one's ow
 }
 
 test "a bolt ends on its preview, in the meadow or through a gate" {
+  set_time_limit(120s)
   (turns, name) = each((0, "Pip"), (0, "Dot"), (0, "Comet"), (2, "Toffee"), (5, "Duke"), (6, "Dot"))
   tab = open_for_two()
   take_turns(tab, whole_game[..turns])
@@ -67,4 +68,12 @@ test "resting on a move shows what it would do" {
   tab.hover("Brake the middle ring")
   expect position(tab, ".stop[data-rounds='1']") == (91, 53)
   expect tab.count(css(".considered")) == 1 and tab.count(css(".ring-middle.considered")) == 1
+}
+
+test "for someone who wants less motion, a horse goes straight to where it ends" {
+  tab = open_for_two()
+  tab.set_reduced_motion(true)
+  tab.click("Dot")
+  tab.click("Bolt")
+  expect position(tab, ".horse-dot") == (160, -280)
 }

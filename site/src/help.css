@@ -2,7 +2,7 @@
 h2 { outline: none }
 
 dl { display: grid; grid-template-columns: auto 1fr; align-items: start; gap: 6px 16px }
-dt { display: flex; align-items: center; gap: 6px; color: var(--primary-text); font-weight: 700 }
+dt { display: flex; align-items: center; gap: 6px; color: var(--primary-text); font-size: inherit; font-weight: 700 }
 dd { margin: 0 }
 
 .diagram { width: 100% }

@@ -30,7 +30,8 @@ pub view Help(on.close) {
     <p>
       <b>"Then the rings turn,"</b>
       " a stall for each chevron on their floors. The marks stay put. "
-      "“Moon in 2” means that a horse will be on the Moon mark in two rounds, unless its ring is braked."
+      "“Moon in 2” means that a horse will be on the Moon mark in two rounds, unless its ring is braked. "
+      "“No mark” means that it has to change rings to reach one."
     </p>
     <p>
       <b>"A horse that misses the gates grazes,"</b>

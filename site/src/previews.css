@@ -16,6 +16,7 @@ text { font: 700 16px var(--font-sans); text-anchor: middle }
 
 .stop circle, .seat circle { fill: #fffc; stroke: var(--side); stroke-width: 2 }
 .stop text, .seat text { fill: var(--side) }
+.aside { translate: 19px -19px; scale: 0.85 }
 .seat circle { fill: #fff6; stroke-dasharray: 4 4 }
 .pasture circle { fill: #14261c40; stroke: #fff9; stroke-width: 2; stroke-dasharray: 3 6 }
 .pasture text { fill: white }

@@ -64,8 +64,11 @@ pub view RideAhead(game: Game, horse: Horse) {
       data-rounds={rounds}
       transform={stall_spot(stall).translation()}
     >
-      <circle r="15"/>
-      <text y="5.5">"+{rounds}"</text>
+      // The number steps aside for a horse that's in the stall now.
+      <g class.aside={not game.is_free(stall)}>
+        <circle r="15"/>
+        <text y="5.5">"+{rounds}"</text>
+      </g>
     </g>
   }
 }

@@ -23,3 +23,10 @@ ol { margin: 0; padding: 0; list-style: none }
 li { margin: 0; color: var(--faded-ink) }
 li:last-child { color: var(--ink) }
 li::before { content: "● " / ""; color: var(--side) }
+
+@media (max-width: 860px) {
+  .scores { gap: 6px }
+  .score { display: flex; flex-wrap: wrap; justify-content: space-evenly; align-items: center; padding: 6px 2px }
+  .score svg { width: 68px; height: 22px }
+  .round b { font-size: 1.2rem }
+}
