@@ -28,7 +28,7 @@ pub view Board() {
       <Field meadow={game.meadow}/>
       <Platform game={game} progress={session.progress} considered={session.considered}/>
       <Marks game={game}/>
-      <Pastures game={game}/>
+      <Pastures game={game} progress={session.progress}/>
       for gate in Gate.all {
         <Gateway meadow={game.meadow} gate={gate} is_open={game.is_open(gate)}/>
       }

@@ -41,7 +41,7 @@ test "a grazing horse counts down, while its seat rides on" {
   expect tab.count(css(".hoofprint")) == 7 and position(tab, ".landing") == (231, 189)
   take_turns(tab, ["Bolt", "Brake the outer ring"])
   expect position(tab, ".pasture") == (231, 189) and tab.texts(css(".pasture")) == ["●●"]
-  expect position(tab, ".seat") == (91, 53) and tab.is_disabled("Toffee")
+  expect position(tab, ".seat") == (92, 53) and tab.is_disabled("Toffee")
 
   take_turns(tab, ["Brake the middle ring", "Brake the middle ring"])
   take_turns(tab, ["Brake the outer ring", "Brake the outer ring"])

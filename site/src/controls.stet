@@ -18,7 +18,13 @@ pub view Controls() {
         <HorseMoves horse={horse}/>
       } else {
         <p>
-          if session.playable_side is some(side) { {words.tip(session.game, side)} }
+          if session.playable_side is some(side) {
+            {words.tip(session.game, side)}
+          } else if session.game.winner() is none {
+            "Hold on tight!"
+          } else {
+            "That was the last gallop."
+          }
         </p>
       }
     </div>

@@ -4,7 +4,8 @@ import ./figures { WoodenHorse }
 import ./gallop { shying_distance }
 import ./game { Game, Move }
 import ./herd { Horse }
-import ./pose { Pose, degrees_per_stall, route_of, spot_of, stall_spot }
+import ./motion { ring_degrees }
+import ./pose { Pose, degrees_per_stall, on_clock, route_of, spot_of, stall_spot }
 import ./timetable { ride_ahead }
 
 const rounds_shown = 3
@@ -74,7 +75,7 @@ pub view RideAhead(game: Game, horse: Horse) {
 }
 
 // Shows the ground that each grazing horse blocks, how long it will stay, and its empty seat.
-pub view Pastures(game: Game) {
+pub view Pastures(game: Game, progress: F64) {
   for horse in Horse.all {
     :grazing(grazing) = game.place(horse) else continue
     <g class="pasture side-{horse.side.name}" transform={spot_of(grazing.spot).translation()}>
@@ -83,7 +84,12 @@ pub view Pastures(game: Game) {
         if grazing.rounds_left == 0 { "waiting" } else { {"●".repeat(grazing.rounds_left)} }
       </text>
     </g>
-    <g class="seat side-{horse.side.name}" transform={stall_spot(grazing.seat).translation()}>
+    seat = grazing.seat
+    degrees = F64(seat.hour) * degrees_per_stall + ring_degrees(game, seat.ring, progress)
+    <g
+      class="seat side-{horse.side.name}"
+      transform={on_clock(degrees, F64(seat.ring.radius)).translation()}
+    >
       <circle r="15"/>
       <text y="5.5">"{horse.number}"</text>
     </g>
