@@ -7,7 +7,7 @@ import ./gallop { Obstacles, gate_from, trace_gallop }
 import ./game { Game }
 import ./geometry { Point, hub }
 import ./herd { Places }
-import ./meadow { Gate, Lane, Meadow, fence_radius }
+import ./meadow { Gate, Lane, Meadow, fence_radius, gate_half_width }
 
 pub const meadow_count = 9999
 
@@ -24,8 +24,8 @@ pub fn deal(number: MeadowNumber) -> Game {
   var rng = random.new(number)
   loop {
     meadow = propose_meadow(edit rng) else continue
-    if not can_reach_every_gate(meadow) { continue }
     places = seat_horses(meadow, edit rng) else continue
+    if has_near_miss(meadow) or not can_reach_every_gate(meadow) { continue }
     return Game.start(meadow, places) else continue
   }
 }
@@ -49,6 +49,12 @@ fn propose_meadow(edit rng: Rng) -> Meadow? {
   [a, b, c, d, e, ..] = well_spaced(crossings) else return none
   meadow.gates = [a, b, c, d, e]
   meadow
+}
+
+// It would look wrong for the fence to stop a horse that's heading between two gateposts.
+fn has_near_miss(meadow: Meadow) -> Bool {
+  fence_crossings(meadow)
+    .any(point => meadow.gates.any(gate => point.is_within(gate_half_width, gate)))
 }
 
 // The rings get three different speeds, and one of them turns against the other two.

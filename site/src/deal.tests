@@ -10,6 +10,13 @@ test "a layout is refused if no gallop gets to one of its gates" {
   expect not can_reach_every_gate(too_far)
 }
 
+test "a lane that clips a gatepost is a near miss" {
+  var nudged = deal(1).meadow
+  expect not has_near_miss(nudged)
+  nudged.gates[Int(Gate.heart)].y -= 30
+  expect has_near_miss(nudged)
+}
+
 test "a number always gives the same deal, and the next number another" {
   expect deal(7) == deal(7) and deal(7).meadow != deal(8).meadow
 }

@@ -5,6 +5,7 @@ import ./geometry { Point, direction, hub }
 pub const fence_radius = 440
 pub const carousel_radius = 246
 pub const stride_length = 40
+pub const gate_half_width = 44
 
 // A standing horse needs this much room between its middle and the fence or the carousel.
 const standing_room = 24

@@ -1,6 +1,6 @@
 // Draws the meadow, its fence and its gates.
 import ./figures { Emblem }
-import ./meadow { Gate, Meadow, fence_radius }
+import ./meadow { Gate, Meadow, fence_radius, gate_half_width }
 import ./pose { on_clock, pen_distance, pen_spot, spot_of, way_out }
 
 const plant_count = 90
@@ -47,10 +47,13 @@ pub view Gateway(meadow: Meadow, gate: Gate, is_open: Bool) {
   <g class="gateway gate-{gate.name}" class.open={is_open}>
     <title>"The {gate.title} gate"</title>
     <g transform="{@place} rotate({way_out(meadow, gate).degrees()})">
-      <path class="pen" d="M-9-44H{pen_distance}a44 44 0 0 1 0 88H-9Z"/>
+      <path
+        class="pen"
+        d="M-9 {-gate_half_width}H{pen_distance}a1 1 0 0 1 0 {2 * gate_half_width}H-9Z"
+      />
       for flip in [1, -1] {
-        <g transform="scale(1 {flip}) translate(-6 -44)">
-          <rect class="door" x="-3.5" width="7" height="44" rx="3"/>
+        <g transform="scale(1 {flip}) translate(-6 {-gate_half_width})">
+          <rect class="door" x="-3.5" width="7" height={gate_half_width} rx="3"/>
           <circle class="gatepost" r="9"/>
         </g>
       }
