@@ -1,5 +1,6 @@
 import ./herd { Horse }
 import ./samples { square_meadow }
+import ./timetable { Timetable }
 
 test "a layout is refused if no gallop gets to one of its gates" {
   expect can_reach_every_gate(square_meadow)
@@ -39,6 +40,21 @@ test "the sides start straight across from each other" (number: MeadowNumber) {
   for at in 0..4 {
     child = game.stall(Horse.all[at]) else panic("a horse isn't riding")
     expect game.stall(Horse.all[at + 4]) == child.advanced(3).advanced(3)
+  }
+}
+
+test "a horse can make its way from any stall to any gate, and bolt through it" (
+  number: MeadowNumber,
+) {
+  dealt = deal(number)
+  timetable = Timetable(dealt.meadow)
+  for stall in all_stalls {
+    expect timetable.rounds_from(stall).all(rounds => rounds < all_stalls.size)
+    gate = gate_from(dealt.meadow, stall) else continue
+    var places = copy dealt.places
+    places[0] = :riding(stall)
+    game = Game.start(dealt.meadow, places) else panic("a horse starts on a mark")
+    expect game.at_next_turn(:bolt(:pip)).place(:pip) == :home(gate)
   }
 }
 

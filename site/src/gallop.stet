@@ -2,7 +2,7 @@
 // time until it tires, meets a grazing horse or comes to the fence.
 import ./carousel { Stall }
 import ./geometry { Point }
-import ./meadow { Gate, Lane, Meadow }
+import ./meadow { Gate, Lane, Meadow, is_on_carousel }
 
 // A galloping horse never sets a hoof this close to a grazing one.
 pub const shying_distance = 52
@@ -32,6 +32,10 @@ pub fn trace_gallop(meadow: Meadow, from: Stall, obstacles: Obstacles) -> Gallop
 
   claim if result.ending is :through(gate) {
     line.leads_to(meadow.gate_point(gate)) and not obstacles.taken_gates.has(gate)
+  }
+
+  claim every grazer in obstacles.grazers {
+    is_on_carousel(result.landing) or not result.landing.is_within(shying_distance, grazer)
   }
 
   // It stops only for the reason that it gives.

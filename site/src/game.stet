@@ -1,7 +1,7 @@
 // The rules of play. In each round the children move, the parents move, and then the rings turn.
 import json { Json }
 import ./carousel { Ring, Stall, Way }
-import ./gallop { Gallop, Obstacles, trace_gallop }
+import ./gallop { Gallop, Obstacles, shying_distance, trace_gallop }
 import ./herd { Grazing, Horse, Place, Places, Side, are_apart }
 import ./meadow { Gate, Meadow, is_on_carousel }
 
@@ -96,7 +96,15 @@ fn Game.obstacles(self) -> Obstacles {
 // The gallop that a horse would make if it bolted now. There's none if it isn't riding, or if a
 // grazing horse leaves it no room to land.
 pub fn Game.preview(self, horse: Horse) -> Gallop? {
+  claim if result is some(shown) { shown.from == @stall(horse) }
+
+  // No horse ever lands on the carousel, or on top of one that's grazing.
   claim if result is some(shown) { not is_on_carousel(shown.landing) }
+  claim every place in @places {
+    if result is some(shown) and place is :grazing(other) {
+      not shown.landing.is_within(shying_distance, other.spot)
+    }
+  }
 
   gallop = trace_gallop(@meadow, try @stall(horse), @obstacles())
   if is_on_carousel(gallop.landing) { none } else { gallop }

@@ -35,7 +35,11 @@ pub fn Lane.leads_to(self, target: Point) -> Bool {
   offset.ahead(@heading) > 0 and offset.aside(@heading) <= gate_leeway
 }
 
-pub fn stall_point(stall: Stall) -> Point { hub.moved(direction(stall.hour), stall.ring.radius) }
+pub fn stall_point(stall: Stall) -> Point {
+  claim is_on_carousel(result)
+
+  hub.moved(direction(stall.hour), stall.ring.radius)
+}
 
 pub fn is_on_carousel(point: Point) -> Bool {
   point.is_within(carousel_radius + standing_room, hub)
