@@ -1,4 +1,4 @@
-import test_tabs { css, wait }
+import test_tabs { BrowserTab, css, wait }
 import ./driver { latest_moves, let_it_play, open_for_two, position, take_turns, whole_game }
 
 with test_tabs
@@ -76,4 +76,47 @@ test "for someone who wants less motion, a horse goes straight to where it ends"
   tab.click("Dot")
   tab.click("Bolt")
   expect position(tab, ".horse-dot") == (160, -280)
+}
+
+test "a ring's floor shows its rate, and turns by it unless it's braked" {
+  tab = open_for_two()
+  chevrons = ["inner", "middle", "outer"].map(ring => {
+    tab.attribute(css(".ring-{ring} > g:last-child .chevrons"), "d") else ""
+  })
+
+  expect chevrons == [
+    "M-7 -7l6 7l-6 7M1 -7l6 7l-6 7",
+    "M-5 -7l-6 7l6 7M3 -7l-6 7l6 7M11 -7l-6 7l6 7",
+    "M3 -7l-6 7l6 7",
+  ]
+
+  take_turns(tab, ["Brake the outer ring"])
+  expect tab.count(css(".ring.held")) == 1 and tab.count(css(".ring.held.ring-outer")) == 1
+
+  // This stops half way through the turn, when Toffee has gone from 2 o'clock to about 3.
+  tab.set_frame_rate(60)
+  tab.click("Brake the outer ring")
+  wait(1140ms)
+  expect floor_degrees(tab, "outer") == 0.0
+  expect 27.0 < floor_degrees(tab, "inner") < 33.0 and -49.0 < floor_degrees(tab, "middle") < -41.0
+  (x, y) = position(tab, ".horse-toffee")
+  expect x == 106 and y.abs() <= 6
+}
+
+fn floor_degrees(tab: BrowserTab, ring: Str) -> F64 {
+  transform = tab.attribute(css(".ring.ring-{ring}"), "transform") else ""
+  transform.strip_prefix("rotate(")?.strip_suffix(")")?.to_float() else panic("{transform}")
+}
+
+test "a preview has a hoofprint for each stride, and leads through the gate to its pen" {
+  tab = open_for_two()
+  tab.click("Dot")
+  for stride in 1..=7 {
+    expect tab.count(css(".hoofprint[transform^='translate(160.0 {-40 * stride}.0)']")) == 1
+  }
+
+  take_turns(tab, whole_game[..2])
+  tab.click("Toffee")
+  expect tab.attribute(css(".track"), "d") == "M-80.0 -138.0L-391.0 42.0L-423.0 60.0L-462.8 56.0"
+  expect position(tab, ".landing") == (-463, 56) and position(tab, ".gate-moon .sign") == (-463, 56)
 }

@@ -11,7 +11,8 @@ pub view Help(on.close) {
   <dialog.Dialog aria-label="How to play" class="help" on.close={on.close()}>
     <h2 tabindex="-1" autofocus>"How to play"</h2>
     <p>
-      "Get three of your four horses through the gates. There are five gates, and each takes just one horse."
+      "Get three of your four horses through the gates. "
+      "There are five gates, and each takes just one horse."
     </p>
     <Diagram/>
     <p>"In each round the children take a turn, and then the parents. A turn is one of these:"</p>
@@ -30,7 +31,8 @@ pub view Help(on.close) {
     <p>
       <b>"Then the rings turn,"</b>
       " a stall for each chevron on their floors. The marks stay put. "
-      "“Moon in 2” means that a horse will be on the Moon mark in two rounds, unless its ring is braked. "
+      "“Moon in 2” means that a horse will be on the Moon mark in two rounds, "
+      "unless its ring is braked. "
       "“No mark” means that it has to change rings to reach one."
     </p>
     <p>

@@ -2,6 +2,7 @@ import test_tabs { css, open_tab, wait }
 import ./driver {
   latest_moves, let_it_play, open_for_two, position, start_game, status, take_turns, whole_game,
 }
+import ./planner { Skill }
 
 with test_tabs
 
@@ -106,4 +107,19 @@ test "a damaged save gives a fresh game" {
   tab.store(:local, "game", each("neigh", `{"setup":{"meadow":0},"moves":[]}`))
   tab.reload()
   expect tab.is_visible("Meadow 1, against a sleepy page") and status(tab) == "Your move, children."
+}
+
+test "the page plays with the skill that was chosen" {
+  set_time_limit(120s)
+  tab = open_tab("/")
+  var openings = Set<Move>()
+  for skill in Skill.all {
+    opening = choose_move(deal(42), skill) else never
+    openings.add(opening)
+    start_game(tab, ["Parents", skill.title], meadow: 42)
+    let_it_play(tab)
+    expect latest_moves(tab) == [words.report(deal(42), opening)]
+  }
+
+  expect openings.size > 1
 }
