@@ -30,7 +30,8 @@ pub view Help(on.close) {
     </dl>
     <p>
       <b>"Then the rings turn,"</b>
-      " a stall for each chevron on their floors. The marks stay put. "
+      " a stall for each chevron on their floors. "
+      "The marks stay put, so aim to be on one after the rings have turned. "
       "“Moon in 2” means that a horse will be on the Moon mark in two rounds, "
       "unless its ring is braked. "
       "“No mark” means that it has to change rings to reach one."
