@@ -58,8 +58,28 @@ test "a horse can make its way from any stall to any gate, and bolt through it" 
   }
 }
 
-// The proof says nothing about a deal that never ends.
-test "every number deals a meadow" {
+fn numbers_of(game: Game) -> List<Int> {
+  var numbers: List<Int> = [game.meadow.center.x, game.meadow.center.y]
+  for rate in game.meadow.rates { numbers.push(rate) }
+  for gate in game.meadow.gates { numbers.extend([gate.x, gate.y]) }
+  for horse in Horse.all {
+    stall = game.stall(horse) else panic("{horse.title} isn't riding")
+    numbers.extend([Int(stall.ring), stall.hour])
+  }
+
+  numbers
+}
+
+// The proof says nothing about a deal that never ends. And a save holds only its meadow's number,
+// so if this checksum changes, somebody's saved game has changed with it.
+test "every number deals a meadow, and the one that it always has" {
   set_time_limit(120s)
-  for number in 1..=meadow_count { expect deal(number).mover() == :children }
+  var checksum = 0
+  for number in 1..=meadow_count {
+    game = deal(number)
+    expect game.mover() == :children
+    for part in numbers_of(game) { checksum = (checksum * 2003 + part).floor_mod(1_000_000_007) }
+  }
+
+  expect checksum == 236_213_602
 }
