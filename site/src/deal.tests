@@ -70,6 +70,11 @@ fn numbers_of(game: Game) -> List<Int> {
   numbers
 }
 
+fn gates_in_lane(meadow: Meadow, stall: Stall) -> Int {
+  lane = meadow.lane(stall)
+  meadow.gates.count(gate => lane.leads_to(gate))
+}
+
 // The proof says nothing about a deal that never ends. And a save holds only its meadow's number,
 // so if this checksum changes, somebody's saved game has changed with it.
 test "every number deals a meadow, and the one that it always has" {
@@ -78,6 +83,7 @@ test "every number deals a meadow, and the one that it always has" {
   for number in 1..=meadow_count {
     game = deal(number)
     expect game.mover() == :children
+    expect all_stalls.all(stall => gates_in_lane(game.meadow, stall) <= 1)
     for part in numbers_of(game) { checksum = (checksum * 2003 + part).floor_mod(1_000_000_007) }
   }
 

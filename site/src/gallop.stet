@@ -16,12 +16,17 @@ pub type Ending = through(Gate) | at_taken_gate(Gate) | at_fence | at_horse | ti
 pub data Gallop { from: Stall, strides: Int, landing: Point, ending: Ending }
 
 fn Obstacles.crowd(self, point: Point) -> Bool {
+  claim result == any grazer in @grazers { point.is_within(shying_distance, grazer) }
+
   @grazers.any(grazer => point.is_within(shying_distance, grazer))
 }
 
 pub fn trace_gallop(meadow: Meadow, from: Stall, obstacles: Obstacles) -> Gallop {
   spec line = meadow.lane(from)
   spec next = line.hoofprint(result.strides + 1)
+  spec has_strides_left = result.strides < from.ring.strides
+  spec meets_fence =
+    has_strides_left and not obstacles.crowd(next) and not meadow.is_inside_fence(next)
   claim result.from == from and result.landing == line.hoofprint(result.strides)
   claim 0 <= result.strides <= from.ring.strides
 
@@ -41,8 +46,18 @@ pub fn trace_gallop(meadow: Meadow, from: Stall, obstacles: Obstacles) -> Gallop
   // It stops only for the reason that it gives.
   claim match result.ending {
     :tired => result.strides == from.ring.strides
-    :at_horse => obstacles.crowd(next)
-    else => result.strides < from.ring.strides and not meadow.is_inside_fence(next)
+    :at_horse => has_strides_left and obstacles.crowd(next)
+    :through(_) => meets_fence
+    :at_taken_gate(gate) =>
+      meets_fence and line.leads_to(meadow.gate_point(gate)) and obstacles.taken_gates.has(gate)
+    :at_fence => meets_fence and every gate: Gate { not line.leads_to(meadow.gate_point(gate)) }
+  }
+
+  // A horse that gets as far as an open gate is never turned away.
+  claim every gate: Gate {
+    if meets_fence and line.leads_to(meadow.gate_point(gate)) {
+      obstacles.taken_gates.has(gate) or result.ending is :through(_)
+    }
   }
 
   lane = meadow.lane(from)
@@ -60,8 +75,13 @@ pub fn trace_gallop(meadow: Meadow, from: Stall, obstacles: Obstacles) -> Gallop
 }
 
 fn meet_fence(meadow: Meadow, lane: Lane, obstacles: Obstacles) -> Ending {
-  found = Gate.all.first_where(gate => lane.leads_to(meadow.gate_point(gate))) else return :at_fence
-  if obstacles.taken_gates.has(found) { :at_taken_gate(found) } else { :through(found) }
+  open = Gate.all.first_where(gate => {
+    lane.leads_to(meadow.gate_point(gate)) and not obstacles.taken_gates.has(gate)
+  })
+
+  if open is some(gate) { return :through(gate) }
+  taken = Gate.all.first_where(gate => lane.leads_to(meadow.gate_point(gate))) else return :at_fence
+  :at_taken_gate(taken)
 }
 
 // The gate that a bolt from this stall goes through while the meadow is empty. Such a stall is

@@ -34,3 +34,10 @@ test "a gate behind the horse doesn't count" {
   expect gate_from(square_meadow, outer(3)) == :heart
   expect gate_from(reversed, outer(3)) is none
 }
+
+test "a taken gate doesn't stop a horse whose lane leads to an open one too" {
+  var twinned = square_meadow
+  twinned.gates[Int(Gate.star)] = twinned.gate_point(:sun)
+  gallop = trace_gallop(twinned, outer(0), Obstacles { taken_gates: [:sun] })
+  expect gallop.ending == :through(:star)
+}
