@@ -81,6 +81,13 @@ fn Game.obstacles(self) -> Obstacles {
     }
   }
 
+  // Nothing else is in the way.
+  claim every spot in result.grazers {
+    any place in @places { place is :grazing(grazing) and grazing.spot == spot }
+  }
+
+  claim every gate in result.taken_gates { @places.has(:home(gate)) }
+
   var obstacles = Obstacles {}
   for place in @places {
     match place {
@@ -98,6 +105,14 @@ fn Game.obstacles(self) -> Obstacles {
 pub fn Game.preview(self, horse: Horse) -> Gallop? {
   claim if result is some(shown) { shown.from == @stall(horse) }
 
+  // It's the traced gallop, so all of trace_gallop's claims hold for it.
+  claim if @place(horse) is :riding(stall) {
+    traced = trace_gallop(@meadow, stall, @obstacles())
+    if is_on_carousel(traced.landing) { result is none } else { result == traced }
+  } else {
+    result is none
+  }
+
   // No horse ever lands on the carousel, or on top of one that's grazing.
   claim if result is some(shown) { not is_on_carousel(shown.landing) }
   claim every place in @places {
@@ -110,7 +125,11 @@ pub fn Game.preview(self, horse: Horse) -> Gallop? {
   if is_on_carousel(gallop.landing) { none } else { gallop }
 }
 
-pub fn Game.can_score(self, horse: Horse) -> Bool { @preview(horse)?.ending is some(:through(_)) }
+pub fn Game.can_score(self, horse: Horse) -> Bool {
+  claim result == (@preview(horse) is some(shown) and shown.ending is :through(_))
+
+  @preview(horse)?.ending is some(:through(_))
+}
 
 // The stall that a horse would shift to, if there is one and it's free.
 pub fn Game.shift_target(self, horse: Horse, way: Way) -> Stall? {
