@@ -3,7 +3,7 @@
 import math { tau }
 import random { Rng }
 import ./carousel { Rate, Ring, Stall, all_stalls }
-import ./gallop { Obstacles, gate_from, trace_gallop }
+import ./gallop { Obstacles, gate_from, has_room_to_land, trace_gallop }
 import ./game { Game }
 import ./geometry { Point, hub }
 import ./herd { Places }
@@ -21,11 +21,15 @@ pub fn deal(number: MeadowNumber) -> Game {
   // Each gate can be reached from some stall.
   claim can_reach_every_gate(result.meadow)
 
+  // The fence is never so close that a horse can't bolt.
+  claim every stall: Stall { has_room_to_land(result.meadow, stall) }
+
   var rng = random.new(number)
   loop {
     meadow = propose_meadow(edit rng) else continue
     places = seat_horses(meadow, edit rng) else continue
     if has_near_miss(meadow) or not can_reach_every_gate(meadow) { continue }
+    if not all_stalls.all(stall => has_room_to_land(meadow, stall)) { continue }
     return Game.start(meadow, places) else continue
   }
 }

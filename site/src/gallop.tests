@@ -41,3 +41,9 @@ test "a taken gate doesn't stop a horse whose lane leads to an open one too" {
   gallop = trace_gallop(twinned, outer(0), Obstacles { taken_gates: [:sun] })
   expect gallop.ending == :through(:star)
 }
+
+test "a fence that's too close leaves no room to land, even on a mark" {
+  cramped = Meadow { ..square_meadow, center: Point { x: -250, y: 0 } }
+  expect gate_from(cramped, outer(0)) == :sun and not has_room_to_land(cramped, outer(0))
+  expect has_room_to_land(square_meadow, outer(0))
+}

@@ -1,7 +1,11 @@
 // The rules of play. In each round the children move, the parents move, and then the rings turn.
 import json { Json }
 import ./carousel { Ring, Stall, Way }
-import ./gallop { Gallop, Obstacles, shying_distance, trace_gallop }
+import ./gallop {
+  Gallop, Obstacles, gate_from, has_room_to_land, only_its_lane_matters, shying_distance,
+  trace_gallop,
+}
+import ./geometry { are_within }
 import ./herd { Grazing, Horse, Place, Places, Side, are_apart }
 import ./meadow { Gate, Meadow, is_on_carousel }
 
@@ -117,7 +121,7 @@ pub fn Game.preview(self, horse: Horse) -> Gallop? {
   claim if result is some(shown) { not is_on_carousel(shown.landing) }
   claim every place in @places {
     if result is some(shown) and place is :grazing(other) {
-      not shown.landing.is_within(shying_distance, other.spot)
+      not are_within(shying_distance, shown.landing, other.spot)
     }
   }
 
@@ -288,4 +292,33 @@ pub proof fn nobody_is_stuck(game: Game) {
   claim if game.mover() is not none {
     any ring: Ring { game.allows(:brake(ring)) }
   }
+}
+
+// No hoofprint of a full gallop from this stall is in a grazing horse's circle.
+spec fn Game.is_lane_clear(self, stall: Stall) -> Bool {
+  every stride in 1..=stall.ring.strides {
+    every place in @places {
+      if place is :grazing(grazing) {
+        not are_within(shying_distance, @meadow.lane(stall).hoofprint(stride), grazing.spot)
+      }
+    }
+  }
+}
+
+// This carries what `deal` claims of the empty meadow into play. A horse with a clear lane can
+// bolt, and from an open gate's mark it goes through that gate.
+pub proof fn a_clear_lane_can_be_run(game: Game, horse: Horse, stall: Stall, gate: Gate) {
+  require game.mover() == horse.side, game.place(horse) == :riding(stall)
+  require has_room_to_land(game.meadow, stall), game.is_lane_clear(stall)
+
+  // This leaves out only a meadow that's so vast that measuring it overflows.
+  require gate_from(game.meadow, stall) returns _
+  require game.preview(horse) returns _
+
+  claim game.allows(:bolt(horse))
+  claim if gate_from(game.meadow, stall) == gate and game.is_open(gate) {
+    game.preview(horse) is some(shown) and shown.ending == :through(gate)
+  }
+
+  only_its_lane_matters(game.meadow, stall, game.obstacles())
 }

@@ -25,7 +25,15 @@ pub fn Point.ahead(self, heading: Point) -> Int { (@x * heading.x + @y * heading
 // How far it is to their left or right.
 pub fn Point.aside(self, heading: Point) -> Int { (@x * heading.y - @y * heading.x).abs() / unit }
 
+// Claims measure with this, so that they don't share the code's arithmetic.
+pub spec fn are_within(distance: Int, a: Point, b: Point) -> Bool {
+  opaque
+  (a.x - b.x) * (a.x - b.x) + (a.y - b.y) * (a.y - b.y) < distance * distance
+}
+
 pub fn Point.is_within(self, distance: Int, other: Point) -> Bool {
+  claim result == are_within(distance, self, other)
+
   gap = @minus(other)
   gap.x * gap.x + gap.y * gap.y < distance * distance
 }

@@ -1,6 +1,6 @@
 // The ground that a game is played on: a round fence with five gates, and the carousel inside it.
 import ./carousel { Rate, Ring, Stall }
-import ./geometry { Point, direction, hub }
+import ./geometry { Point, are_within, direction, hub }
 
 pub const fence_radius = 440
 pub const carousel_radius = 246
@@ -30,7 +30,18 @@ pub data Lane { start: Point, heading: Point }
 
 pub fn Lane.hoofprint(self, stride: Int) -> Point { @start.moved(@heading, stride * stride_length) }
 
+// The target is ahead, and no more than the leeway to one side. A heading is 1000 long, and a part
+// of a unit doesn't count.
+pub spec fn Lane.aims_at(self, target: Point) -> Bool {
+  opaque
+  (x, y) = (target.x - @start.x, target.y - @start.y)
+  limit = (gate_leeway + 1) * 1000
+  x * @heading.x + y * @heading.y >= 1000 and -limit < x * @heading.y - y * @heading.x < limit
+}
+
 pub fn Lane.leads_to(self, target: Point) -> Bool {
+  claim result == @aims_at(target)
+
   offset = target.minus(@start)
   offset.ahead(@heading) > 0 and offset.aside(@heading) <= gate_leeway
 }
@@ -48,7 +59,13 @@ pub fn is_on_carousel(point: Point) -> Bool {
 pub fn Meadow.rate(self, ring: Ring) -> Rate { @rates[Int(ring)] }
 pub fn Meadow.gate_point(self, gate: Gate) -> Point { @gates[Int(gate)] }
 
+pub spec fn Meadow.encloses(self, point: Point) -> Bool {
+  are_within(fence_radius - standing_room, point, @center)
+}
+
 pub fn Meadow.is_inside_fence(self, point: Point) -> Bool {
+  claim result == @encloses(point)
+
   point.is_within(fence_radius - standing_room, @center)
 }
 
