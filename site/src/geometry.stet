@@ -11,7 +11,24 @@ pub const unit = 1000
 
 const sines = [0, 500, 866, 1000, 866, 500, 0, -500, -866, -1000, -866, -500]
 
-pub fn direction(hour: Hour) -> Point { Point { x: sines[hour], y: sines[(hour + 9) % 12] } }
+pub fn direction(hour: Hour) -> Point {
+  claim is_direction(result)
+
+  Point { x: sines[hour], y: sines[(hour + 9) % 12] }
+}
+
+pub spec fn is_direction(point: Point) -> Bool {
+  999_950 <= point.x * point.x + point.y * point.y <= 1_000_000
+}
+
+// Hour 0 points up, and each hour is 30 degrees clockwise of the last: the sine of that is a half.
+pub proof fn the_hours_go_round(hour: Hour) {
+  spec now = direction(hour)
+  spec next = direction((hour + 1) % 12)
+  claim direction(0) == Point { x: 0, y: -1000 }
+  claim 499_950 <= now.x * next.y - now.y * next.x <= 500_000
+  claim now.x * next.x + now.y * next.y > 0
+}
 
 pub fn Point.minus(self, other: Point) -> Point { Point { x: @x - other.x, y: @y - other.y } }
 

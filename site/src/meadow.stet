@@ -1,6 +1,6 @@
 // The ground that a game is played on: a round fence with five gates, and the carousel inside it.
 import ./carousel { Rate, Ring, Stall }
-import ./geometry { Point, are_within, direction, hub }
+import ./geometry { Point, are_within, direction, hub, is_direction }
 
 pub const fence_radius = 440
 pub const carousel_radius = 246
@@ -28,7 +28,17 @@ pub data Meadow { center: Point, rates: [Rate; 3], gates: [Point; 5] }
 // The straight line that a horse follows when it bolts.
 pub data Lane { start: Point, heading: Point }
 
-pub fn Lane.hoofprint(self, stride: Int) -> Point { @start.moved(@heading, stride * stride_length) }
+pub fn Lane.hoofprint(self, stride: Int) -> Point {
+  claim is_along(self, stride * stride_length, result)
+
+  @start.moved(@heading, stride * stride_length)
+}
+
+// The point is this far along the line, to less than a unit each way.
+spec fn is_along(line: Lane, length: Int, point: Point) -> Bool {
+  -1000 < (point.x - line.start.x) * 1000 - line.heading.x * length < 1000
+    and -1000 < (point.y - line.start.y) * 1000 - line.heading.y * length < 1000
+}
 
 // The target is ahead, and no more than the leeway to one side. A heading is 1000 long, and a part
 // of a unit doesn't count.
@@ -48,11 +58,14 @@ pub fn Lane.leads_to(self, target: Point) -> Bool {
 
 pub fn stall_point(stall: Stall) -> Point {
   claim is_on_carousel(result)
+  claim is_along(Lane { start: hub, heading: direction(stall.hour) }, stall.ring.radius, result)
 
   hub.moved(direction(stall.hour), stall.ring.radius)
 }
 
 pub fn is_on_carousel(point: Point) -> Bool {
+  claim result == are_within(carousel_radius + standing_room, point, hub)
+
   point.is_within(carousel_radius + standing_room, hub)
 }
 
@@ -71,7 +84,7 @@ pub fn Meadow.is_inside_fence(self, point: Point) -> Bool {
 
 pub fn Meadow.lane(self, stall: Stall) -> Lane {
   spec spoke = direction(stall.hour)
-  claim result.start == stall_point(stall)
+  claim result.start == stall_point(stall) and is_direction(result.heading)
 
   // The lane is a tangent, and points the way that the ring turns.
   claim spoke.x * result.heading.x + spoke.y * result.heading.y == 0
