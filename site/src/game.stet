@@ -141,7 +141,19 @@ pub fn Game.shift_target(self, horse: Horse, way: Way) -> Stall? {
   if @is_free(target) { target } else { none }
 }
 
+spec fn Game.has_free_stall_beside(self, horse: Horse, way: Way) -> Bool {
+  @place(horse) is :riding(from)
+    and from.beside(way) is some(to)
+    and every other: Horse { @place(other) != :riding(to) }
+}
+
 pub fn Game.allows(self, move: Move) -> Bool {
+  claim result == match move {
+    :shift(horse, way) => @mover() == horse.side and @has_free_stall_beside(horse, way)
+    :brake(ring) => @mover() is not none and @brake(ring) is :off | :held
+    :bolt(horse) => @mover() == horse.side and @preview(horse) is not none
+  }
+
   side = @mover() else return false
   match move {
     :shift(horse, way) => horse.side == side and @shift_target(horse, way) is not none
@@ -156,6 +168,25 @@ pub fn Game.play(edit self, move: Move) -> Bool {
   claim if not result { identical(self, old self) }
   claim @meadow == old @meadow
 
+  // The children move, then the parents, and then the rings are to turn.
+  claim if result {
+    (old @turn, @turn) is (:side(:children), :side(:parents)) | (:side(:parents), :rings)
+  }
+
+  claim @round == old @round
+
+  // A shift takes its horse to the stall beside it.
+  claim if result and move is :shift(horse, way) {
+    (old self).place(horse) is :riding(from)
+      and @place(horse) is :riding(to)
+      and from.beside(way) == to
+  }
+
+  // A brake holds the ring that it names, and nothing else touches a brake.
+  claim every ring: Ring {
+    @brake(ring) == if result and move == :brake(ring) { :held } else { (old self).brake(ring) }
+  }
+
   // A bolt ends exactly where its preview shows.
   claim if result and move is :bolt(horse) {
     (old self).preview(horse) is some(shown) and match @place(horse) {
@@ -163,6 +194,11 @@ pub fn Game.play(edit self, move: Move) -> Bool {
       :grazing(grazing) => grazing.spot == shown.landing and shown.ending is not :through(_)
       :riding(_) => false
     }
+  }
+
+  // A horse that misses the gates keeps its seat, and has all of its grazing still to do.
+  claim if result and move is :bolt(horse) and @place(horse) is :grazing(grazing) {
+    (old self).place(horse) == :riding(grazing.seat) and grazing.rounds_left == 3
   }
 
   // A turn moves only the horse that it names, and never one of the other side's.
