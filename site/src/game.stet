@@ -263,6 +263,33 @@ pub fn Game.turn_rings(edit self) {
     if (old self).brake(ring) == :held { not @allows(:brake(ring)) }
   }
 
+  // A brake cools for just the one round.
+  claim every ring: Ring {
+    @brake(ring) == if (old self).brake(ring) == :held { :cooling } else { :off }
+  }
+
+  // A grazing horse stays on its spot and counts down, while its seat rides on. It's back in that
+  // seat when its time is up, and waits only if another horse is there.
+  claim every horse: Horse {
+    if (old self).place(horse) is :grazing(was) {
+      ring = was.seat.ring
+      is_held = (old self).brake(ring) == :held
+      seat = if is_held { was.seat } else { was.seat.advanced(@meadow.rate(ring)) }
+      match @place(horse) {
+        :riding(stall) => was.rounds_left <= 1 and stall == seat
+        :grazing(now) => now.spot == was.spot
+          and now.seat == seat
+          and if was.rounds_left > 1 {
+            now.rounds_left == was.rounds_left - 1
+          } else {
+            now.rounds_left == 0 and @places.has(:riding(seat))
+          }
+        :home(_) => false
+      }
+    }
+  }
+
+  claim @turn == :side(:children) and @round == old @round + 1
   claim @meadow == old @meadow
 
   var places = copy @places
@@ -294,6 +321,15 @@ fn Game.a_round_later(self, place: Place) -> Place {
 
 // A horse that has finished grazing trots back to its seat, as soon as that's free.
 fn with_grazers_back(before: Places) -> Places {
+  claim every at in 0..8 {
+    if before[at] is :grazing(grazing) and grazing.rounds_left == 0 {
+      seated = Place.riding(grazing.seat)
+      result[at] == seated or (result[at] == before[at] and result.has(seated))
+    } else {
+      result[at] == before[at]
+    }
+  }
+
   var places = before
   for at in 0..8 {
     :grazing(grazing) = places[at] else continue
