@@ -24,6 +24,9 @@ pub fn deal(number: MeadowNumber) -> Game {
   // The fence is never so close that a horse can't bolt.
   claim every stall: Stall { has_room_to_land(result.meadow, stall) }
 
+  // The children begin, with every horse on the carousel.
+  claim result.is_at_first_turn() and every place in result.places { place is :riding(_) }
+
   var rng = random.new(number)
   loop {
     meadow = propose_meadow(edit rng) else continue
@@ -94,6 +97,10 @@ fn well_spaced(points: [Point]) -> List<Point> {
 
 // To be fair, each of the parents' horses starts straight across from one of the children's.
 fn seat_horses(meadow: Meadow, edit rng: Rng) -> Places? {
+  claim if result is some(seated) {
+    every place in seated { place is :riding(_) }
+  }
+
   var places: Places = [:riding(all_stalls[0]); 8]
   for at, ring in starting_rings {
     stall = Stall { ring, hour: rng.below(12) }

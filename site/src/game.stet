@@ -43,8 +43,14 @@ spec fn moves_before(turn: Turn) -> Int {
   if turn is :side(side) { Int(side) } else { 2 }
 }
 
+pub spec fn Game.is_at_first_turn(self) -> Bool {
+  @round == 1 and @turn == :side(:children) and every brake in @brakes { brake == :off }
+}
+
 pub fn Game.start(meadow: Meadow, places: Places) -> Game? {
-  claim if result is some(game) { identical(game.meadow, meadow) }
+  claim (result is none) == not are_apart(places)
+  claim if result is some(game) { identical(game.meadow, meadow) and game.places == places }
+  claim if result is some(game) { game.is_at_first_turn() }
 
   if not are_apart(places) { return none }
   Game { meadow, places }
@@ -60,18 +66,52 @@ pub fn Game.stall(self, horse: Horse) -> Stall? {
   stall
 }
 
+spec fn Game.horses_home(self, side: Side) -> Int {
+  first = if side == :children { 0 } else { 4 }
+  @places[first..first + 4].count(place => place is :home(_))
+}
+
 pub fn Game.score(self, side: Side) -> Int {
+  claim result == @horses_home(side)
+
   Horse.all.count(horse => horse.side == side and @place(horse) is :home(_))
 }
 
 pub fn Game.gates_of(self, side: Side) -> List<Gate> {
+  claim every gate: Gate {
+    result.has(gate) == any horse: Horse { horse.side == side and @place(horse) == :home(gate) }
+  }
+
   Gate.all.filter(gate => side.horses().any(horse => @place(horse) == :home(gate)))
 }
 
-pub fn Game.winner(self) -> Side? { Side.all.first_where(side => @score(side) >= horses_to_win) }
+pub fn Game.winner(self) -> Side? {
+  // A side has won just when three of its horses are home, so both can't have three.
+  claim every side: Side { (result == side) == (@horses_home(side) >= 3) }
+
+  // The gates can't run out before somebody has won.
+  claim if result is none {
+    any gate: Gate { @is_open(gate) }
+  }
+
+  proof five_get_home_at_most(self)
+  Side.all.first_where(side => @score(side) >= horses_to_win)
+}
+
+proof fn five_get_home_at_most(game: Game) {
+  claim game.horses_home(:children) + game.horses_home(:parents) <= 5
+
+  prove every gate: Gate { game.places.count(place => place == :home(gate)) <= 1 }
+  prove game.horses_home(:children) + game.horses_home(:parents)
+    == Gate.all.sum(gate => game.places.count(place => place == :home(gate)))
+}
 
 // The side that has to move, or none if the rings are due to turn or the game is over.
 pub fn Game.mover(self) -> Side? {
+  claim every asked: Side {
+    (result == asked) == (@turn == :side(asked) and @winner() is none)
+  }
+
   :side(side) = @turn else return none
   if @winner() is none { side } else { none }
 }
@@ -200,6 +240,10 @@ pub fn Game.play(edit self, move: Move) -> Bool {
   claim if result and move is :bolt(horse) and @place(horse) is :grazing(grazing) {
     (old self).place(horse) == :riding(grazing.seat) and grazing.rounds_left == 3
   }
+
+  // The first to three wins: nobody moves after that, and a side wins only by its own bolt.
+  claim if (old self).winner() is not none { not result }
+  claim if result and @winner() is some(side) { old @turn == :side(side) and move is :bolt(_) }
 
   // A turn moves only the horse that it names, and never one of the other side's.
   claim every horse: Horse {

@@ -108,3 +108,11 @@ test "of two horses that are due back at one stall, only one gets it" {
   play_round(edit game, :brake(:outer), :brake(:outer))
   expect game.stall(:pip) == inner(3) and game.place(:duke) is :grazing(_)
 }
+
+test "the parents win in the same way, and then the rings don't turn" {
+  var game = game_with([(:duke, :riding(outer(0))), (:maple, :home(:moon)), (:major, :home(:star))])
+  expect game.play(:brake(:inner))
+  won = game.at_next_turn(:bolt(:duke))
+  expect won.winner() == :parents and won.legal_moves() == []
+  expect won.round == 1 and won.stall(:pip) == middle(4)
+}
