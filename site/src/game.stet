@@ -387,14 +387,41 @@ fn with_grazers_back(before: Places) -> Places {
 
 // The game after a move, and after the rings have turned if that move ends the round.
 pub fn Game.at_next_turn(self, move: Move) -> Game {
+  claim result == by_the_rules(self, move)
+  claim result.meadow == @meadow
+
+  // Either that move has won, or it's the other side's turn.
+  claim @mover() is some(side) and (result.winner() == side or result.mover() == side.other())
+  claim result.round == @round + Int(result.mover() == :children)
+
+  @after_move(move).after_rings()
+}
+
+// A whole turn, in terms of `play` and `turn_rings`, whose claims say what each of them does.
+pub spec fn by_the_rules(game: Game, move: Move) -> Game {
+  var next = game
+  was_played = next.play(move)
+  if was_played and game.turn == :side(:parents) and next.winner() is none { next.turn_rings() }
+  next
+}
+
+// These are the two halves of at_next_turn, which the live game shows one at a time.
+pub fn Game.after_move(self, move: Move) -> Game {
   var next = self
   if not next.play(move) { panic("the move isn't allowed") }
-  if next.are_rings_due() { next.turn_rings() }
   next
+}
+
+pub fn Game.after_rings(take self) -> Game {
+  if @are_rings_due() { @turn_rings() }
+  self
 }
 
 pub fn Game.legal_moves(self) -> List<Move> {
   claim every move in result { @allows(move) }
+  claim every move: Move {
+    if @allows(move) { result.has(move) }
+  }
 
   all_moves.filter(move => @allows(move))
 }

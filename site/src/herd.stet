@@ -9,6 +9,8 @@ pub table Side | title: Str {
 }
 
 pub fn Side.other(self) -> Side {
+  claim result != self
+
   if self == :children { :parents } else { :children }
 }
 
