@@ -165,6 +165,8 @@ pub fn Game.preview(self, horse: Horse) -> Gallop? {
     }
   }
 
+  claim if result is some(shown) and shown.ending is :through(gate) { @is_open(gate) }
+
   gallop = trace_gallop(@meadow, try @stall(horse), @obstacles())
   if is_on_carousel(gallop.landing) { none } else { gallop }
 }
@@ -398,7 +400,7 @@ pub fn Game.at_next_turn(self, move: Move) -> Game {
 }
 
 // A whole turn, in terms of `play` and `turn_rings`, whose claims say what each of them does.
-pub spec fn by_the_rules(game: Game, move: Move) -> Game {
+spec fn by_the_rules(game: Game, move: Move) -> Game {
   var next = game
   was_played = next.play(move)
   if was_played and game.turn == :side(:parents) and next.winner() is none { next.turn_rings() }

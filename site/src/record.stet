@@ -20,10 +20,29 @@ pub fn side_of_move(index: Int) -> Side {
   if index % 2 == 0 { :children } else { :parents }
 }
 
+// The position that these moves lead to, or none if one of them isn't allowed.
+spec fn position_after(start: Game, moves: [Move]) -> Game? {
+  last = moves.last() else return start
+  before = try position_after(start, moves[..moves.size - 1])
+  if before.allows(last) { before.at_next_turn(last) } else { none }
+}
+
 // Stops at the first move that isn't allowed.
 pub fn Record.replay(self) -> Replay {
+  spec played = result.reports.size
+  claim played <= @moves.size
+    and position_after(deal(@setup.meadow), @moves[..played]) == result.game
+  claim if played < @moves.size { not result.game.allows(@moves[played]) }
+
+  // Undo and the list of moves tell whose a move was by its place in the record.
+  claim result.game.winner() is not none or result.game.mover() == side_of_move(played)
+
   var game = deal(@setup.meadow), reports = List<Text>()
-  for move in @moves {
+  spec start = game
+  for at, move in @moves {
+    invariant reports.size == at and position_after(start, @moves[..at]) == game
+    invariant game.winner() is not none or game.mover() == side_of_move(at)
+
     if not game.allows(move) { break }
     reports.push(words.report(game, move))
     game = game.at_next_turn(move)
@@ -34,6 +53,18 @@ pub fn Record.replay(self) -> Replay {
 
 // The record as it was just before a person's latest move, or none if they haven't made one.
 pub fn Record.taken_back(self) -> Record? {
+  claim if result is some(earlier) {
+    kept = earlier.moves.size
+    kept < @moves.size
+      and earlier.setup == @setup
+      and earlier.moves == @moves[..kept]
+      and side_of_move(kept) != @setup.page_side
+  }
+
+  // It never takes back two of a person's moves, or refuses to take back one.
+  spec first_answer = if result is some(earlier) { earlier.moves.size + 1 } else { 0 }
+  claim every later in first_answer..@moves.size { side_of_move(later) == @setup.page_side }
+
   for index in reverse 0..@moves.size {
     if side_of_move(index) != @setup.page_side {
       return Record { setup: @setup, moves: @moves[..index] }
