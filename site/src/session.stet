@@ -5,7 +5,7 @@ import ./game { Game, Move }
 import ./herd { Horse, Side }
 import ./organ
 import ./planner { choose_move }
-import ./record { Record, Setup }
+import ./record { Record, Replay, Setup }
 import ./tunes
 import ./words
 
@@ -27,6 +27,12 @@ pub var hint: Move? = none
 pub var considered: Move? = none
 
 pub var reports: List<Text> = []
+
+// The live game is where a replay of its record would be, once what's moving has come to rest. A
+// replay is too slow to run at every frame, so this is tried as each glide begins and ends.
+tested claim if @progress == 0.0 {
+  @record.replay() == Replay { game: (@upcoming else @game).after_rings(), reports: @reports }
+}
 
 // The side that a person can move just now.
 pub live playable_side = if play_out.running { none } else { @game.mover() }
@@ -126,8 +132,7 @@ fn show_move(move: Move) {
   @saved.set(@record)
   @reports.push(words.report(@game, move))
   organ.play(tunes.tune_of(@game, move))
-  var after = copy @game
-  _ = after.play(move)
+  after = @game.after_move(move)
 
   // A brake shows at once, so that there's time to notice it.
   if move is :brake(_) { @game = after }
@@ -137,9 +142,7 @@ fn show_move(move: Move) {
 
 fn show_rings_turning() {
   organ.play(tunes.waltz_of(@game.round))
-  var after = copy @game
-  after.turn_rings()
-  await glide_to(after, 1200ms)
+  await glide_to(@game.after_rings(), 1200ms)
 }
 
 fn glide_to(after: Game, duration: Duration) {

@@ -1,8 +1,12 @@
-import test_tabs { css, open_tab, wait }
+import json
+import random
+import test_tabs { BrowserTab, css, open_tab, wait }
 import ./driver {
   latest_moves, let_it_play, open_for_two, position, start_game, status, take_turns, whole_game,
 }
+import ./carousel { Ring }
 import ./planner { Skill }
+import ./pose { pose_of }
 
 with test_tabs
 
@@ -122,4 +126,79 @@ test "the page plays with the skill that was chosen" {
   }
 
   expect openings.size > 1
+}
+
+test "a save is cut at a move that isn't allowed, and play goes on from there" {
+  tab = open_tab("/")
+  moves = List.filled(4, Move.brake(:inner))
+  tab.store(:local, "game", json.encode(Record { setup: Setup { page_side: none }, moves }))
+  tab.reload()
+  expect status(tab) == "Your move, children." and tab.texts(css(".round b")) == ["2"]
+  take_turns(tab, ["Brake the outer ring"])
+  tab.reload()
+  expect latest_moves(tab)
+    == ["The parents braked the inner ring.", "The children braked the outer ring."]
+}
+
+fn click_move(tab: BrowserTab, move: Move) {
+  if move.horse() is some(horse) { tab.click(horse.title) }
+  tab.click(match move {
+    :shift(_, way) => "Shift {way.name}"
+    :brake(ring) => "Brake the {ring.name} ring"
+    :bolt(_) => "Bolt"
+  })
+}
+
+fn expect_to_show(tab: BrowserTab, expected: Game) {
+  for horse in Horse.all {
+    transform = tab.attribute(css(".horse-{horse.name}"), "transform")
+    expect transform == "{pose_of(expected, horse).spot.translation()} scale(1.00)"
+  }
+
+  side = expected.mover() else panic("the game is over")
+  expect status(tab) == "Your move, {side.name}."
+  expect tab.texts(css(".round b")) == ["{expected.round}"]
+  expect tab.texts(css(".brake small")) == Ring.all.map(ring => words.ring_outlook(expected, ring))
+  expect tab.texts(css(".mount small"))
+    == side.horses().map(horse => words.outlook(expected, horse))
+}
+
+// What a person does while their move is being shown.
+type Reaction = watch | reload | undo
+
+test "the live game, Undo and a reload all give the position that the rules do" {
+  set_time_limit(120s)
+  meadow = each(2, 1366, 9999)
+  var rng = random.new(meadow)
+  tab = open_tab("/")
+  start_game(tab, ["Two players"], meadow)
+  tab.set_frame_rate(5)
+  var expected = deal(meadow)
+  for _ in 0..20 {
+    moves = expected.legal_moves()
+    move = moves[rng.below(moves.size)]
+    click_move(tab, move)
+    wait(100ms * rng.below(27))
+    reaction = Reaction.all[rng.below(3)]
+    if reaction == :reload { tab.reload() }
+    if reaction == :undo { tab.click("Undo") } else { expected = expected.at_next_turn(move) }
+    let_it_play(tab)
+    expect_to_show(tab, expected)
+  }
+}
+
+test "the rings don't turn after the parents' winning move, live or on a reload" {
+  set_time_limit(120s)
+  tab = open_tab("/")
+  for round in 0..20 {
+    if status(tab) != "Your move, children." { break }
+    take_turns(tab, [if round % 2 == 0 { "Brake the inner ring" } else { "Brake the middle ring" }])
+    has_won = status(tab) == "The parents win!"
+    expect tab.texts(css(".round b")) == ["{if has_won { round + 1 } else { round + 2 }}"]
+  }
+
+  expect status(tab) == "The parents win!"
+  shown = tab.screen()
+  tab.reload()
+  expect tab.screen() == shown
 }
