@@ -21,12 +21,12 @@ The page has Undo, hints, sound and keys, which are listed under Rules. It keeps
 
 The brief left these open, and they're decided as follows.
 
-- There are five gates, and a horse that goes through one shuts it. So there are no draws.
+- There are five gates, and a horse that goes through one shuts it. So a game that ends is never a draw.
 - A horse that misses the gates grazes, and stops any gallop that would step into its circle. After three turns of the rings it trots back to its seat, which has ridden on without it. If that's taken, it waits.
 - A horse leaps over those that are still riding. It can't bolt if a grazing horse leaves it no room to land.
 - The inner ring's gallop is too short for any gate, so it's for blocking.
 - A brake cools for a round after it's used. Both sides may brake the same ring in one round, and there's no other way to pass.
-- There's no limit on the rounds.
+- There's no limit on the rounds, and no rule against repeating a position. **So a game can go on for ever.** On meadow 1366, Lively against Lively stands at two gates each, and repeats the same five rounds from round 16.
 - The meadows are numbered from 1 to 9999, and a first visit gets meadow 1.
 
 ## The rules that it keeps

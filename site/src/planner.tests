@@ -66,3 +66,19 @@ test "looking farther ahead wins most games, from either side" {
   side = each(Side.all)
   expect List.filled_by(12, at => winner_of(at + 1, side)).count(winner => winner == side) >= 8
 }
+
+// README.md warns of this. If a new rule puts an end to it, change that too.
+test "a game can go round in a circle" {
+  set_time_limit(120s)
+  var game = deal(1366), rounds = List<Game>()
+  while game.round <= 26 {
+    if game.mover() == :children { rounds.push(game) }
+    game = game.at_next_turn(choose_move(game, :lively) else panic("somebody has won"))
+  }
+
+  for round in 16..=21 {
+    (early, late) = (rounds[round - 1], rounds[round + 4])
+    expect (early.places, early.brakes) == (late.places, late.brakes)
+    expect (early.score(:children), early.score(:parents)) == (2, 2)
+  }
+}
