@@ -47,3 +47,17 @@ test "a fence that's too close leaves no room to land, even on a mark" {
   expect gate_from(cramped, outer(0)) == :sun and not has_room_to_land(cramped, outer(0))
   expect has_room_to_land(square_meadow, outer(0))
 }
+
+// The claims take this distance from the code, so only a test can pin it.
+test "a lane may miss a gate's middle by 22 on either side, and no more" {
+  miss = each(-23, -22, 22, 23)
+  var nudged = square_meadow
+  nudged.gates[Int(Gate.sun)].y += miss
+  expect (gate_from(nudged, outer(0)) == :sun) == (miss.abs() == 22)
+}
+
+test "a horse stands 24 clear of the fence and of the carousel" {
+  expect square_meadow.is_inside_fence(Point { x: 515, y: 0 })
+  expect not square_meadow.is_inside_fence(Point { x: 516, y: 0 })
+  expect is_on_carousel(Point { x: 0, y: 269 }) and not is_on_carousel(Point { x: 0, y: 270 })
+}

@@ -66,3 +66,11 @@ pub fn route_of(meadow: Meadow, gallop: Gallop) -> List<Spot> {
   :through(gate) = gallop.ending else return [start, spot_of(gallop.landing)]
   [start, spot_of(gallop.landing), spot_of(meadow.gate_point(gate)), pen_spot(meadow, gate)]
 }
+
+// The picture's preview is this route, and the horse comes to rest at the very end of it.
+pub proof fn a_bolt_ends_on_its_route(game: Game, horse: Horse) {
+  claim if game.preview(horse) is some(shown) and game.after_move(:bolt(horse)) returns after {
+    route = route_of(game.meadow, shown)
+    identical(pose_of(after, horse).spot, route[route.size - 1])
+  }
+}

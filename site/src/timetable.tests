@@ -1,3 +1,5 @@
+import ./carousel { Ring }
+import ./deal { MeadowNumber, deal }
 import ./samples { game_with, inner, middle, outer, square_meadow }
 
 test "the timetable counts the rounds of the best way, shifts and all" {
@@ -37,4 +39,39 @@ test "a mark is no use to a side that has already moved this round" {
   expect game.play(:brake(:inner))
   expect next_alignment(game, :pip) == Alignment { gate: :heart, rounds: 3 }
   expect next_alignment(game, :duke) == Alignment { gate: :moon, rounds: 0 }
+}
+
+// Plays on, without touching the horse or its ring, until it's on an open gate's mark at its turn.
+fn alignment_by_playing(start: Game, horse: Horse) -> Alignment? {
+  var game = start
+  while game.round <= start.round + 14 {
+    stall = try game.stall(horse)
+    if game.mover() == horse.side
+        and gate_from(game.meadow, stall) is some(gate)
+        and game.is_open(gate) {
+      return Alignment { gate, rounds: game.round - start.round }
+    }
+
+    // Braking a ring that's already held leaves the third one ready for the next round.
+    others = Ring.all.filter(ring => ring != stall.ring and game.allows(:brake(ring)))
+    idle = others.min_by(ring => game.brake(ring) != :held) else panic("no brake is ready")
+    game = game.at_next_turn(:brake(idle))
+  }
+
+  none
+}
+
+test "a forecast comes true" (number: MeadowNumber, picks: List<u8>, braked: Ring?) {
+  var game = deal(number)
+  for pick in picks {
+    moves = game.legal_moves().filter(move => move is not :brake(_))
+    if moves.is_empty() { break }
+    game = game.at_next_turn(moves[Int(pick) % moves.size])
+  }
+
+  if game.winner() is not none { return }
+  if braked is some(ring) { game = game.at_next_turn(:brake(ring)) }
+  for horse in Horse.all {
+    expect next_alignment(game, horse) == alignment_by_playing(game, horse)
+  }
 }
