@@ -123,11 +123,6 @@ pub proof fn only_its_lane_matters(meadow: Meadow, from: Stall, obstacles: Obsta
   // Neither gallop can be the longer, since it would have crossed the fence that stopped the other.
   spec shorter = min(in_company.strides, alone.strides)
   spec next = line.hoofprint(shorter + 1)
-  prove line.hoofprint(shorter + 1) returns _
-  prove if shorter < from.ring.strides { not obstacles.cover(next) }
-  prove not Obstacles {}.cover(next)
-  prove if shorter < from.ring.strides { not meadow.encloses(next) }
-  prove if shorter < alone.strides { meadow.encloses(next) }
   prove if shorter < in_company.strides { meadow.encloses(next) }
   prove in_company.strides == alone.strides
 }

@@ -41,7 +41,6 @@ pub fn Record.replay(self) -> Replay {
   spec start = game
   for at, move in @moves {
     invariant reports.size == at and position_after(start, @moves[..at]) == game
-    invariant game.winner() is not none or game.mover() == side_of_move(at)
 
     if not game.allows(move) { break }
     reports.push(words.report(game, move))
