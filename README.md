@@ -31,23 +31,48 @@ The brief left these open, and they're decided as follows.
 
 ## The rules that it keeps
 
-**Proved,** for calls that return:
+**Proved,** for calls that return. That the code doesn't panic is only tested.
+
+*Turns*
 
 - No stall holds two horses, and nor does any gate.
+- The children begin, with every horse riding. Then the parents move, and then the rings turn, unless somebody has won.
+- A side may shift its own horse to a free stall, bolt one that has a preview, or use a brake that isn't cooling, and do nothing else. A move that's refused changes nothing, and whoever has to move can.
+- A shift puts its horse in the stall beside it, and a turn moves no horse but the one that it names.
+- A brake holds the ring that it names, and no other move touches a brake. It then cools for just one round.
 - When the rings turn, each horse on an unbraked ring advances by that ring's whole number of stalls, and each on a braked ring stays put.
-- A bolt ends exactly where its preview says: on that spot, or through that gate. Drawing the preview and the horse there is only tested.
-- In every meadow that's dealt, each gate can be reached by a gallop from some stall while nothing is in the way. This is checked on every deal, and a layout that fails is dealt again. That dealing ends is tested, for all 9999 meadows.
-- A gallop follows the tangent, the way that its ring turns, and is no longer than the ring allows. Outer rings allow more. It stops early only at the fence or a grazing horse, and never lands on the carousel or on a grazing horse. The table of directions and the measuring of distances, which these claims share with the code, are only tested.
-- A turn moves no horse but the one that it names, and never one of the other side's. A move that's refused changes nothing.
-- Whoever has to move can, and a ring that was held can't be braked at the start of the next round. That this lasts for just that round is only tested.
-- The planner always has a move when it's someone's turn, and the rules allow it.
+- A side has won just when three of its horses are home. It gets there by its own bolt, and nobody moves after that. The sides can't both have three, and the gates can't run out before one does.
+
+*Bolts*
+
+- A bolt ends exactly where its preview says: on that spot, or through that gate. The horse's position in the picture is then the end of the preview's route. That the views draw those two is only tested.
+- A gallop follows the tangent, the way that its ring turns, for as many strides as the ring allows. Outer rings allow more. It stops early only at the fence or at a horse that's really grazing there, and never lands on the carousel or on a grazing horse.
+- A horse that gets to the fence goes through if its lane leads to an open gate, and not otherwise.
+- A riding horse has a preview unless it would land on the carousel.
+- A horse that misses the gates stays on its spot for three turns of the rings, while its seat rides on. Then it's back in that seat, or waits for just as long as another horse is there.
+
+*Meadows*
+
+- In every meadow that's dealt, each gate has a mark, and a bolt from any stall has room to land while the meadow is empty. Both are checked on every deal, and a layout that fails is dealt again.
+- So in play, a horse can bolt on its side's turn if no stride of its full gallop is in a grazing horse's circle. From an open gate's mark, it then goes through that gate.
+
+*Undo, reloads and the planner*
+
+- All three take a turn by the rules above.
+- A replay gives the position that the recorded moves lead to, and stops only at a move that isn't allowed. Undo's record drops a person's latest move and the page's answer, and no more.
+- The list of legal moves has every move that's allowed, and no other. The planner always has a move when it's someone's turn, and the rules allow it.
 
 **Only tested:**
 
-- Scoring and winning, the order of turns, and a grazing horse's return.
+- That the live game stands where a replay of its record would. It takes the same two steps, but the animation decides when. A `tested claim` in session.stet compares the two in every page test, and one test interrupts moves with Undo and reloads.
+- That dealing ends, and gives each number the meadow that it always has. All 9999 are run.
+- What the claims share with the code: the distances, each ring's strides, and the one-line lookups of a horse's place, a ring's brake and rate, and a gate's point.
+- Which of two horses gets a seat that both are due back at.
 - How well the page plays. It takes a win, shifts toward a mark, and brakes or blocks to stop a loss. Its pruning is compared with a plain search, and Lively beats Sleepy in most games from either side.
-- The forecasts, such as "Moon in 2".
-- All that the page draws and says, its animation, its keys, Undo, saving, and the fit on a phone. The sound is run in a test, but nobody has listened to it.
+- The forecasts, such as "Moon in 2", which are compared with playing on.
+- All that the page draws and says, its animation, its keys, its buttons, saving, and the fit on a phone. The sound is run in a test, but nobody has listened to it.
+
+Nothing says that a game ends, since it needn't. A test plays the circle on meadow 1366.
 
 ## The code
 
@@ -62,7 +87,7 @@ It's all in site/src.
 | The picture | board, scenery, platform, figures and previews |
 | The rest of the page | app, controls, scoreboard, new_game, finale and help |
 
-A saved game is a meadow's number and a list of moves. So a change to deal.stet changes the meadow under a saved game, which then keeps its moves up to the first that's no longer allowed. Most page tests play on meadow 1, which driver.tests describes.
+A saved game is a meadow's number and a list of moves. So a change to deal.stet changes the meadow under a saved game, which then keeps its moves up to the first that's no longer allowed. A checksum in deal.tests notices such a change. Most page tests play on meadow 1, which driver.tests describes.
 
 Of Stet's parts, it uses the look, icons, dialog and shortcuts. It leaves these:
 
