@@ -120,3 +120,12 @@ test "a preview has a hoofprint for each stride, and leads through the gate to i
   expect tab.attribute(css(".track"), "d") == "M-80.0 -138.0L-391.0 42.0L-423.0 60.0L-462.8 56.0"
   expect position(tab, ".landing") == (-463, 56) and position(tab, ".gate-moon .sign") == (-463, 56)
 }
+
+test "the floors and an empty seat stand still while the parents' brake is shown" {
+  tab = open_for_two()
+  take_turns(tab, ["Toffee: Bolt"])
+  tab.set_frame_rate(60)
+  tab.click("Brake the outer ring")
+  wait(450ms)
+  expect floor_degrees(tab, "inner") == 0.0 and position(tab, ".seat") == (92, -53)
+}
