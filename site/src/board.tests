@@ -1,3 +1,4 @@
+import math { pi }
 import test_tabs { BrowserTab, css, wait }
 import ./driver { latest_moves, let_it_play, open_for_two, position, take_turns, whole_game }
 
@@ -128,4 +129,33 @@ test "the floors and an empty seat stand still while the parents' brake is shown
   tab.click("Brake the outer ring")
   wait(450ms)
   expect floor_degrees(tab, "inner") == 0.0 and position(tab, ".seat") == (92, -53)
+}
+
+// How far something is from the middle of a stall on this ring's floor, in degrees.
+fn slip(tab: BrowserTab, selector: Str, ring: Str) -> F64 {
+  (x, y) = position(tab, selector)
+  stalls = (F64(x).atan2(F64(-y)) * 180.0 / pi - floor_degrees(tab, ring)) / 30.0
+  (stalls - stalls.round()).abs() * 30.0
+}
+
+test "whatever the two moves are, no floor ever slides under a horse or an empty seat" {
+  set_time_limit(120s)
+  first = each("Toffee: Shift outward", "Toffee: Bolt", "Brake the inner ring")
+  second = each("Velvet: Shift outward", "Velvet: Bolt", "Brake the outer ring")
+  tab = open_for_two()
+  tab.set_frame_rate(10)
+  for turn in [first, second] {
+    for label in turn.split_text(": ") { tab.click(label) }
+    for _ in 0..30 {
+      wait(100ms)
+      expect slip(tab, ".horse-comet", "inner") < 1.0
+      expect slip(tab, ".horse-dot", "middle") < 1.0
+      expect slip(tab, ".horse-pip", "outer") < 1.0
+      if tab.count(css(".seat.side-children")) == 1 {
+        expect slip(tab, ".seat.side-children", "inner") < 1.0
+      }
+    }
+  }
+
+  expect tab.texts(css(".round b")) == ["2"]
 }
