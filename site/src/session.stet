@@ -135,8 +135,12 @@ fn show_move(move: Move) {
   after = @game.after_move(move)
 
   // A brake shows at once, so that there's time to notice it.
-  if move is :brake(_) { @game = after }
-  await glide_to(after, duration_of(move))
+  if move is :brake(_) {
+    await jump_to(after, duration_of(move))
+  } else {
+    await glide_to(after, duration_of(move))
+  }
+
   if @game.winner() is not none { organ.play(tunes.fanfare) }
 }
 
@@ -145,10 +149,14 @@ fn show_rings_turning() {
   await glide_to(@game.after_rings(), 1200ms)
 }
 
+fn jump_to(after: Game, pause: Duration) {
+  settle_on(after)
+  await sleep(pause)
+}
+
 fn glide_to(after: Game, duration: Duration) {
   if Window.matches_media("(prefers-reduced-motion: reduce)") {
-    @game = after
-    await sleep(duration)
+    await jump_to(after, duration)
     return
   }
 
