@@ -1,5 +1,5 @@
 import test_tabs { open_tab }
-import ./driver { latest_moves, let_it_play, open_for_two }
+import ./driver { latest_moves, let_it_play, open_for_two, take_turns, whole_game }
 
 with test_tabs
 
@@ -36,4 +36,13 @@ test "a key can't take the page's turn for it" {
   tab.press("a")
   tab.press("s")
   expect latest_moves(tab) == ["The children braked the inner ring."]
+}
+
+test "holding U takes back one move, and not the whole game" {
+  tab = open_for_two()
+  take_turns(tab, whole_game[..3])
+  tab.key_down("u")
+  for _ in 0..5 { tab.key_repeat("u") }
+  tab.key_up("u")
+  expect latest_moves(tab) == ["Toffee shifted outward.", "Velvet shifted outward."]
 }
