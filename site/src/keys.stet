@@ -5,7 +5,7 @@ import ./session
 
 pub type Shortcut = choose(Int) | shift(Way) | bolt | brake(Ring) | let_go | hint | undo
 
-pub live commands: List<Command<Shortcut>> = [
+pub const commands: List<Command<Shortcut>> = [
   Command { id: :choose(0), label: "Pick horse 1", keys: "1" },
   Command { id: :choose(1), label: "Pick horse 2", keys: "2" },
   Command { id: :choose(2), label: "Pick horse 3", keys: "3" },
@@ -24,7 +24,7 @@ pub live commands: List<Command<Shortcut>> = [
 var listener = shortcuts.Listener()
 
 pub fn press(event: KeyEvent) {
-  shortcut = @listener.press(event, @commands) else return
+  shortcut = @listener.press(event, commands) else return
   match shortcut {
     :choose(index) => session.choose(session.seated_side.horses()[index])
     :shift(way) => if session.chosen is some(horse) { session.play(:shift(horse, way)) }

@@ -46,3 +46,16 @@ test "holding U takes back one move, and not the whole game" {
   tab.key_up("u")
   expect latest_moves(tab) == ["Toffee shifted outward.", "Velvet shifted outward."]
 }
+
+test "a key that's held does no more than one that's tapped" {
+  set_time_limit(120s)
+  key = each(commands).keys
+  tab = open_for_two()
+  take_turns(tab, whole_game[..2])
+  tab.click("Dot")
+  tab.key_down(key)
+  let_it_play(tab)
+  tapped = tab.screen()
+  tab.key_repeat(key)
+  expect tab.screen() == tapped
+}
