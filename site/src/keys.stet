@@ -25,6 +25,9 @@ var listener = shortcuts.Listener()
 
 pub fn press(event: KeyEvent) {
   shortcut = @listener.press(event, commands) else return
+
+  // A key that's held would otherwise undo the whole game, or take the other side's turn too.
+  if event.repeat { return }
   match shortcut {
     :choose(index) => session.choose(session.seated_side.horses()[index])
     :shift(way) => if session.chosen is some(horse) { session.play(:shift(horse, way)) }
