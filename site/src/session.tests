@@ -202,3 +202,11 @@ test "the rings don't turn after the parents' winning move, live or on a reload"
   tab.reload()
   expect tab.screen() == shown
 }
+
+test "a game outlasts a reload, though another tab has started a new one" {
+  first = open_tab("/")
+  take_turns(first, ["Brake the inner ring"])
+  start_game(open_tab("/"), ["Two players"], meadow: 7)
+  first.reload()
+  expect first.texts(css(".round b, .setup")) == ["2", "Meadow 1, against a sleepy page"]
+}
