@@ -210,3 +210,44 @@ test "a game outlasts a reload, though another tab has started a new one" {
   first.reload()
   expect first.texts(css(".round b, .setup")) == ["2", "Meadow 1, against a sleepy page"]
 }
+
+type Deed = play | undo | start | reload | reopen
+
+test "whatever three tabs do, each keeps its own game, and a new one opens on the latest" {
+  set_time_limit(120s)
+  var rng = random.new(each(1, 2))
+  var tabs = [open_for_two(), open_tab("/"), open_tab("/")]
+  var latest = Record { setup: Setup { page_side: none } }
+  var records = List.filled(3, latest)
+  for _ in 0..20 {
+    at = rng.below(3)
+    deed = Deed.all[rng.below(5)]
+    match deed {
+      :play => {
+        moves = records[at].replay().game.legal_moves()
+        move = moves[rng.below(moves.size)]
+        click_move(tabs[at], move)
+        let_it_play(tabs[at])
+        records[at].moves.push(move)
+      }
+      :undo => {
+        if records[at].moves.pop() is none { continue }
+        tabs[at].click("Undo")
+      }
+      :start => {
+        meadow = rng.below(9999) + 1
+        start_game(tabs[at], [], meadow)
+        records[at] = Record { setup: Setup { meadow, page_side: none } }
+      }
+      :reload => tabs[at].reload()
+      :reopen => {
+        tabs[at].close()
+        tabs[at] = open_tab("/")
+        records[at] = latest
+      }
+    }
+
+    if deed is :play | :undo | :start { latest = records[at] }
+    for shown, tab in tabs { expect_to_show(tab, records[shown].replay().game) }
+  }
+}
