@@ -17,7 +17,7 @@ In each round the children take a turn, then the parents, and then each ring adv
 - **Brake** a ring for this round.
 - **Bolt** a horse along its tangent: up to 7 strides from the inner ring, 10 from the middle and 13 from the outer. From a colored *mark*, it goes through the gate of that color, unless a horse is in the way.
 
-The page has Undo, hints, sound and keys, which are listed under Rules. It keeps your game through a reload. Two tabs play separate games, and the one that changed last is kept.
+The page has Undo, hints, sound and keys, which are listed under Rules. Each tab plays its own game, and keeps it through a reload. A new tab opens on the game that changed last, which is the only one that outlasts its tab.
 
 The brief left these open, and they're decided as follows.
 

@@ -9,10 +9,11 @@ import ./record { Record, Replay, Setup }
 import ./tunes
 import ./words
 
-// Each tab plays its own game. The one that changed last is the one that a reload brings back.
-live saved = storage.slot("game", Record {})
+// Each tab keeps its own game through a reload. A new tab opens on the game that changed last.
+live latest_save = storage.slot("game", Record {})
+live own_save = storage.slot("game", Record {}, area: :session, shows_notice: false)
 
-var record = @saved.value
+var record = @own_save.found else @latest_save.value
 pub live setup = @record.setup
 pub var game = deal(@setup.meadow)
 
@@ -80,17 +81,26 @@ pub fn play(move: Move) {
   if can_play(move) { play_out(move) }
 }
 
-task resume_saved_game { resume(@saved.value) }
+fn save() {
+  @own_save.set(@record)
+  @latest_save.set(@record)
+}
+
+task resume_saved_game {
+  // The game is this tab's from now on, even if another tab saves before anyone moves here.
+  @own_save.set(@record)
+  resume(copy @record)
+}
 
 pub fn start(new_setup: Setup) {
   resume(Record { setup: new_setup })
-  @saved.set(@record)
+  save()
 }
 
 pub fn undo() {
   earlier = @record.taken_back() else return
   resume(earlier)
-  @saved.set(@record)
+  save()
 }
 
 fn resume(from: Record) {
@@ -129,7 +139,7 @@ table duration_of(move: Move) -> Duration {
 fn show_move(move: Move) {
   let_go()
   @record.moves.push(move)
-  @saved.set(@record)
+  save()
   @reports.push(words.report(@game, move))
   organ.play(tunes.tune_of(@game, move))
   after = @game.after_move(move)

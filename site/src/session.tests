@@ -1,6 +1,6 @@
 import json
 import random
-import test_tabs { BrowserTab, css, open_tab, wait }
+import test_tabs { BrowserTab, TabStorageArea, css, open_blank_tab, open_tab, wait }
 import ./driver {
   latest_moves, let_it_play, open_for_two, position, start_game, status, take_turns, whole_game,
 }
@@ -94,23 +94,36 @@ test "a reload in the middle of a gallop keeps the move, and the page still answ
   expect latest_moves(tab) == []
 }
 
-test "two tabs keep their own games, and a reload brings back the later one" {
+test "two tabs keep their own games, and a third opens on the later one" {
   (first, second) = (open_tab("/"), open_tab("/"))
   first.click("Brake the inner ring")
   start_game(second, ["Two players"], meadow: 7)
   let_it_play(first)
   expect latest_moves(first).size == 2 and latest_moves(second) == []
   take_turns(second, ["Brake the outer ring"])
-  first.reload()
-  expect first.is_visible("Meadow 7, for two players")
-  expect latest_moves(first) == ["The children braked the outer ring."]
+  third = open_tab("/")
+  expect third.is_visible("Meadow 7, for two players")
+  expect latest_moves(third) == ["The children braked the outer ring."]
+}
+
+// The save is tried both as the latest game and as this tab's own.
+fn open_with_save(text: Str) -> BrowserTab {
+  tab = open_blank_tab()
+  tab.store(each(TabStorageArea.local, TabStorageArea.session), "game", text)
+  tab.visit("/")
+  tab
 }
 
 test "a damaged save gives a fresh game" {
-  tab = open_tab("/")
-  tab.store(:local, "game", each("neigh", `{"setup":{"meadow":0},"moves":[]}`))
-  tab.reload()
+  tab = open_with_save(each("neigh", `{"setup":{"meadow":0},"moves":[]}`))
   expect tab.is_visible("Meadow 1, against a sleepy page") and status(tab) == "Your move, children."
+}
+
+test "a move that can't be saved is played, and the page says so" {
+  tab = open_tab("/")
+  tab.set_storage_full(true)
+  take_turns(tab, ["Brake the inner ring"])
+  expect latest_moves(tab).size == 2 and tab.has_text(css("body"), "couldn't be saved")
 }
 
 test "the page plays with the skill that was chosen" {
@@ -129,10 +142,8 @@ test "the page plays with the skill that was chosen" {
 }
 
 test "a save is cut at a move that isn't allowed, and play goes on from there" {
-  tab = open_tab("/")
   moves = List.filled(4, Move.brake(:inner))
-  tab.store(:local, "game", json.encode(Record { setup: Setup { page_side: none }, moves }))
-  tab.reload()
+  tab = open_with_save(json.encode(Record { setup: Setup { page_side: none }, moves }))
   expect status(tab) == "Your move, children." and tab.texts(css(".round b")) == ["2"]
   take_turns(tab, ["Brake the outer ring"])
   tab.reload()
