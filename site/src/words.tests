@@ -1,3 +1,4 @@
+import ./deal { deal }
 import ./geometry { Point }
 import ./herd { Grazing, Place }
 import ./samples { game_with, inner, middle, outer }
@@ -58,4 +59,10 @@ test "a ring says how it turns, or what its brake is doing" {
   expect game.play(:brake(:inner))
   game.turn_rings()
   expect ring_outlook(game, :outer) == "Brake cooling"
+}
+
+test "the tip warns of a rival on a mark before one that's a round away" {
+  game = deal(19).at_next_turn(:shift(:dot, :outward)).at_next_turn(:shift(:maple, :outward))
+  expect game.can_score(:maple) and next_alignment(game, :duke)?.rounds == 1
+  expect tip(game, :children).starts_with("Look out! Maple is on the ")
 }
