@@ -1,6 +1,10 @@
-import ./deal { deal }
+import random { Rng }
+import ./carousel { all_stalls }
+import ./deal { MeadowNumber, deal }
+import ./gallop { gate_from }
 import ./geometry { Point }
-import ./herd { Grazing, Place }
+import ./herd { Grazing, Place, Places }
+import ./meadow { Meadow }
 import ./samples { game_with, inner, middle, outer }
 
 fn grazing_at(x: Int, y: Int, rounds_left: Int = 2) -> Place {
@@ -65,4 +69,52 @@ test "the tip warns of a rival on a mark before one that's a round away" {
   game = deal(19).at_next_turn(:shift(:dot, :outward)).at_next_turn(:shift(:maple, :outward))
   expect game.can_score(:maple) and next_alignment(game, :duke)?.rounds == 1
   expect tip(game, :children).starts_with("Look out! Maple is on the ")
+}
+
+// It's this side's turn. One of its horses is home, one is in a rival's lane, and the rest ride.
+fn scattered(meadow: Meadow, side: Side, edit rng: Rng) -> Game {
+  var stalls = copy all_stalls, places: Places = [:home(:sun); 8]
+  rng.shuffle(edit stalls)
+  for at in 0..8 { places[at] = :riding(stalls[at]) }
+  spot = meadow.lane(stalls[Int(side.other().horses()[rng.below(4)])]).hoofprint(6)
+  places[Int(side.horses()[0])] = grazing_at(spot.x, spot.y)
+  places[Int(side.horses()[1])] = :home(:sun)
+  game = Game.start(meadow, places) else panic("two horses share a place")
+  if side == :children { game } else { game.at_next_turn(:brake(Ring.all[rng.below(3)])) }
+}
+
+// Plays on to find the warnings that are true, and gives the most urgent of them. The inner ring
+// has no marks, so braking it is as good as passing.
+fn fair_warnings(game: Game, side: Side) -> List<Text> {
+  rivals = side.other().horses()
+  var later = game.at_next_turn(:brake(:inner)), warnings = List<Text>()
+  if side == :children {
+    for rival in rivals {
+      some(:through(gate)) = later.preview(rival)?.ending else continue
+      warnings.push("Look out! {rival.title} is on the {gate.title} mark.")
+    }
+
+    if not warnings.is_empty() { return warnings }
+    later = later.at_next_turn(:brake(:inner))
+  }
+
+  for rival in rivals {
+    gate = gate_from(later.meadow, later.stall(rival) else never) else continue
+    if not later.is_open(gate) { continue }
+    warnings.push("Look out! {rival.title} will be on the {gate.title} mark next round.")
+  }
+
+  warnings
+}
+
+test "the tip gives the most urgent warning, and never a false one" (number: MeadowNumber) {
+  meadow = deal(number).meadow
+  var rng = random.new(number)
+  for _ in 0..30 {
+    side = Side.all[rng.below(2)]
+    game = scattered(meadow, side, edit rng)
+    if side.horses().any(horse => game.can_score(horse)) { continue }
+    (given, warnings) = (tip(game, side), fair_warnings(game, side))
+    if warnings.is_empty() { expect given.starts_with("Steer") } else { expect warnings.has(given) }
+  }
 }
