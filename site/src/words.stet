@@ -1,9 +1,9 @@
 // What the page says about horses, rings and moves.
 import ./carousel { Ring, Way }
-import ./gallop { Ending }
+import ./gallop { Ending, gate_from }
 import ./game { Game, Move }
 import ./herd { Horse, Side }
-import ./timetable { next_alignment }
+import ./timetable { next_alignment, ride_ahead }
 
 // What lies ahead for a horse that's left alone.
 pub fn outlook(game: Game, horse: Horse) -> Text {
@@ -62,12 +62,16 @@ pub fn tip(game: Game, side: Side) -> Text {
 
   for rival in side.other().horses() {
     alignment = next_alignment(game, rival) else continue
-    mark = "on the {alignment.gate.title} mark"
     if alignment.rounds == 0 and game.can_score(rival) {
-      return "Look out! {rival.title} is {mark}."
+      return "Look out! {rival.title} is on the {alignment.gate.title} mark."
     }
+  }
 
-    if alignment.rounds == 1 { return "Look out! {rival.title} will be {mark} next round." }
+  for rival in side.other().horses() {
+    next = ride_ahead(game, rival).get(1) else continue
+    if gate_from(game.meadow, next) is some(gate) and game.is_open(gate) {
+      return "Look out! {rival.title} will be on the {gate.title} mark next round."
+    }
   }
 
   "Steer a horse onto a colored mark, then bolt through that mark's gate."

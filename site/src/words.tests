@@ -1,7 +1,6 @@
 import random { Rng }
 import ./carousel { all_stalls }
 import ./deal { MeadowNumber, deal }
-import ./gallop { gate_from }
 import ./geometry { Point }
 import ./herd { Grazing, Place, Places }
 import ./meadow { Meadow }
