@@ -1,4 +1,4 @@
-import test_tabs { css, open_tab, role }
+import test_tabs { css, open_tab, role, wait }
 import ./driver { latest_moves, open_for_two, position, status, take_turns, whole_game }
 
 with test_tabs
@@ -110,4 +110,13 @@ test "on a phone, the board and every move fit on the screen" {
 test "random clicks and reloads don't break the page" {
   set_time_limit(120s)
   open_tab("/").run_random_steps(80)
+}
+
+test "the parents aren't told to move while the children's brake is still being shown" {
+  tab = open_for_two()
+  tab.click("Brake the inner ring")
+  wait(200ms)
+  expect tab.is_disabled("Duke") and status(tab) != "Your move, parents."
+  wait(1s)
+  expect tab.is_enabled("Duke") and status(tab) == "Your move, parents."
 }
