@@ -1,5 +1,5 @@
 import test_tabs { css, open_tab, role, wait }
-import ./driver { latest_moves, open_for_two, position, status, take_turns, whole_game }
+import ./driver { latest_moves, open_for_two, position, start_game, status, take_turns, whole_game }
 
 with test_tabs
 
@@ -119,4 +119,22 @@ test "the parents aren't told to move while the children's brake is still being 
   expect tab.is_disabled("Duke") and status(tab) != "Your move, parents."
   wait(1s)
   expect tab.is_enabled("Duke") and status(tab) == "Your move, parents."
+}
+
+test "the page says \"Your move\" just when it would take one" {
+  set_time_limit(120s)
+  tab = open_tab("/")
+  if each(false, true) { tab.set_reduced_motion(true) }
+  start_game(tab, [each("Two players", "Children")])
+  tab.set_frame_rate(5)
+  for turn in ["3 o", "2 b", "a"] {
+    for key in turn.split(' ') { tab.press(key) }
+    expect tab.count(css(".choosable")) == 0
+    for _ in 0..15 {
+      can_move = tab.count(css(".choosable")) > 0
+      expect status(tab).starts_with("Your move") == can_move
+      if can_move { break }
+      wait(400ms)
+    }
+  }
 }
