@@ -60,12 +60,9 @@ view Page() {
 fn prompt() -> Text {
   if session.hint is some(move) { return words.advice(move) }
   if session.game.winner() is some(side) { return "The {side.name} win!" }
+  if session.playable_side is some(side) { return "Your move, {side.name}." }
   side = session.game.mover() else return "The rings turn…"
-  if side == session.setup.page_side {
-    "The {side.name} take their turn…"
-  } else {
-    "Your move, {side.name}."
-  }
+  if side == session.setup.page_side { "The {side.name} take their turn…" } else { "One moment…" }
 }
 
 fn setup_words() -> Text {
