@@ -1,6 +1,8 @@
 import math { pi }
-import test_tabs { BrowserTab, css, wait }
-import ./driver { latest_moves, let_it_play, open_for_two, position, take_turns, whole_game }
+import test_tabs { BrowserTab, css, open_tab, wait }
+import ./driver {
+  latest_moves, let_it_play, open_for_two, position, start_game, take_turns, whole_game,
+}
 
 with test_tabs
 
@@ -158,4 +160,16 @@ test "whatever the two moves are, no floor ever slides under a horse or an empty
   }
 
   expect tab.texts(css(".round b")) == ["2"]
+}
+
+test "the word Bolt can be clicked where it overlaps a grazing horse" {
+  set_time_limit(120s)
+  tab = open_tab("/")
+  start_game(tab, ["Two players"], meadow: 320)
+  take_turns(tab, ["Dot: Bolt"])
+  tab.click("Duke")
+  tab.point_at(css(".stage > svg"), -239.0, -345.0)
+  tab.pointer_down()
+  tab.pointer_up()
+  expect latest_moves(tab).last() == "Duke bolted, and stopped at the fence."
 }
