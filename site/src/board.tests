@@ -173,3 +173,12 @@ test "the word Bolt can be clicked where it overlaps a grazing horse" {
   tab.pointer_up()
   expect latest_moves(tab).last() == "Duke bolted, and stopped at the fence."
 }
+
+// In SVG, whatever comes later is on top.
+test "no horse is drawn over a move that can be clicked" {
+  tab = open_for_two()
+  tab.click("Dot")
+  for target in [".landing", ".shift-inward", ".shift-outward"] {
+    expect tab.count(css(".horse ~ {target}")) == 1 and tab.count(css("{target} ~ .horse")) == 0
+  }
+}
