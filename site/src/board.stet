@@ -9,7 +9,7 @@ import ./meadow { Gate, fence_radius }
 import ./motion { pose_between }
 import ./platform { Platform }
 import ./pose { spot_of, stall_spot }
-import ./previews { BoltPreview, Pastures, RideAhead, ShiftArrows }
+import ./previews { Landing, Pastures, RideAhead, ShiftArrows, Track }
 import ./scenery { Field, Gateway }
 import ./session
 
@@ -34,11 +34,12 @@ pub view Board() {
       }
     </g>
     if session.chosen is some(horse) {
-      <BoltPreview game={game} horse={horse} on.play={session.play(value)}/>
+      <Track game={game} horse={horse}/>
     }
     // A horse that bolts is drawn last, since it leaps over the others.
     for horse in Horse.all.sorted_by(is_bolting) { <Piece horse={horse}/> }
     if session.chosen is some(horse) {
+      <Landing game={game} horse={horse} on.play={session.play(value)}/>
       <RideAhead game={with_considered_shift(game)} horse={horse}/>
       <ShiftArrows
         game={game}

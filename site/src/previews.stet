@@ -10,7 +10,7 @@ import ./timetable { ride_ahead }
 
 const rounds_shown = 3
 
-pub view BoltPreview(game: Game, horse: Horse, on.play: Move) {
+pub view Track(game: Game, horse: Horse) {
   gallop = game.preview(horse) else return
   lane = game.meadow.lane(gallop.from)
   route = route_of(game.meadow, gallop)
@@ -24,10 +24,16 @@ pub view BoltPreview(game: Game, horse: Horse, on.play: Move) {
       transform="{spot_of(lane.hoofprint(stride)).translation()} {end.turning()}"
     />
   }
+}
+
+pub view Landing(game: Game, horse: Horse, on.play: Move) {
+  gallop = game.preview(horse) else return
+  route = route_of(game.meadow, gallop)
+
   <g
     class="landing"
     role="presentation"
-    transform={end.spot.translation()}
+    transform={route[route.size - 1].translation()}
     on.click={on.play(:bolt(horse))}
   >
     <circle r="39"/>
