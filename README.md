@@ -9,6 +9,14 @@ It's written in Stet, and drawn in HTML and SVG. Stet's pages are experimental, 
     stet prove
     stet release        # writes the site to site/dist
 
+## Questions for the owner
+
+1. **Should a game have to end?** It needn't now, as meadow 1366 shows below. A position that comes up three times could be a draw.
+2. **Should an outer gallop always be the longer?** Outer rings allow more strides, but the fence can cut them short. On meadow 1, a bolt from 1 o'clock runs 7 strides from the inner ring and 5 from the outer. A wider fence would change every meadow and saved game.
+3. **Who gets a seat that two horses are due back at?** The children's horse does, and then the lower number, even if the other has waited longer. It could go to the one that bolted first.
+4. **Should the page keep more than one game once its tabs are closed?** It keeps the one that changed last. It could list them all.
+5. **Should "Look out!" count a grazing horse that's due back on a mark?** It looks only at riding horses, since the seat may yet be taken. So such a horse can score with no warning.
+
 ## How to play
 
 In each round the children take a turn, then the parents, and then each ring advances one, two or three stalls. Pick a horse, on the board or by its button, to see what it can do. A turn is one of these:
@@ -58,18 +66,18 @@ The brief left these open, and they're decided as follows.
 
 *Undo, reloads and the planner*
 
-- All three take a turn by the rules above.
-- A replay gives the position that the recorded moves lead to, and stops only at a move that isn't allowed. Undo's record drops a person's latest move and the page's answer, and no more.
+- A replay gives the position that the recorded moves lead to by the rules above, and stops only at a move that isn't allowed. Undo's record drops a person's latest move and the page's answer, and no more.
 - The list of legal moves has every move that's allowed, and no other. The planner always has a move when it's someone's turn, and the rules allow it.
 
 **Only tested:**
 
-- That the live game stands where a replay of its record would. It takes the same two steps, but the animation decides when. A `tested claim` in session.stet compares the two in every page test, and one test interrupts moves with Undo and reloads.
+- That the live game stands where a replay of its record would, after Undo or a reload too. It takes the same two steps, but the animation decides when. A `tested claim` in session.stet compares the two in every page test, though not in the middle of a glide, and one test interrupts moves with Undo and reloads.
 - That dealing ends, and gives each number the meadow that it always has. All 9999 are run.
-- What the claims share with the code: the distances, each ring's strides, and the one-line lookups of a horse's place, a ring's brake and rate, and a gate's point.
+- What the claims share with the code: the distances, each ring's strides, where a gate's pen is, and the one-line lookups of a horse's place, a ring's brake and rate, and a gate's point.
 - Which of two horses gets a seat that both are due back at.
-- How well the page plays. It takes a win, shifts toward a mark, and brakes or blocks to stop a loss. Its pruning is compared with a plain search, and Lively beats Sleepy in most games from either side.
-- The forecasts, such as "Moon in 2", which are compared with playing on.
+- How well the page plays, and that it looks ahead by the rules. Any legal move would satisfy its claims. It takes a win, shifts toward a mark, and brakes or blocks to stop a loss. Its pruning is compared with a plain search, and Lively beats Sleepy in most games from either side.
+- The forecasts, such as "Moon in 2", and the warnings, which are compared with playing on.
+- That each tab keeps its own game. Three tabs are compared with a model.
 - All that the page draws and says, its animation, its keys, its buttons, saving, and the fit on a phone. The sound is run in a test, but nobody has listened to it.
 
 Nothing says that a game ends, since it needn't. A test plays the circle on meadow 1366.
