@@ -9,14 +9,6 @@ It's written in Stet, and drawn in HTML and SVG. Stet's pages are experimental, 
     stet prove
     stet release        # writes the site to site/dist
 
-## Questions for the owner
-
-1. **Should a game have to end?** It needn't now, as meadow 1366 shows below. A position that comes up three times could be a draw.
-2. **Should an outer gallop always be the longer?** Outer rings allow more strides, but the fence can cut them short. On meadow 1, a bolt from 1 o'clock runs 7 strides from the inner ring and 5 from the outer. A wider fence would change every meadow and saved game.
-3. **Who gets a seat that two horses are due back at?** The children's horse does, and then the lower number, even if the other has waited longer. It could go to the one that bolted first.
-4. **Should the page keep more than one game once its tabs are closed?** It keeps the one that changed last. It could list them all.
-5. **Should "Look out!" count a grazing horse that's due back on a mark?** It looks only at riding horses, since the seat may yet be taken. So such a horse can score with no warning.
-
 ## How to play
 
 In each round the children take a turn, then the parents, and then each ring advances one, two or three stalls. Pick a horse, on the board or by its button, to see what it can do. A turn is one of these:
@@ -25,16 +17,28 @@ In each round the children take a turn, then the parents, and then each ring adv
 - **Brake** a ring for this round.
 - **Bolt** a horse along its tangent: up to 7 strides from the inner ring, 10 from the middle and 13 from the outer. From a colored *mark*, it goes through the gate of that color, unless a horse is in the way.
 
+**A position that comes up three times is a draw,** whatever the score, and nobody moves after that.
+
+- Positions are compared at the start of each round, round 1 included, after the rings have turned and horses have trotted back.
+- Two are the same when each named horse has the same place, and the same brakes are cooling. A place is a stall, a gate, or a grazing horse's spot, seat and rounds left. The round's number doesn't count.
+- The page says so all through a round that began with a position's second time, unless somebody has won. After a draw, the scoreboard stays on the last round that was played.
+- Undo takes back a draw as it does a win, and positions that were undone no longer count. A reload keeps the count, and a new game starts it afresh. An old saved game that went on past a third time opens as drawn there.
+- The page and Hint take a draw for an even game, worse than a win and better than a loss.
+
+**The tip** gives the first of these that applies, and names the lowest-numbered horse that fits: your own clear run, a rival on a mark, a rival riding onto one, and a grazing rival that's due back on one. A rival is due back if, were the rings to turn now with the brakes as they stand, it would get its seat back on an open gate's mark. One that would have to wait gets no warning.
+
 The page has Undo, hints, sound and keys, which are listed under Rules. Each tab plays its own game, and keeps it through a reload. A new tab opens on the game that changed last, which is the only one that outlasts its tab.
 
 The brief left these open, and they're decided as follows.
 
-- There are five gates, and a horse that goes through one shuts it. So a game that ends is never a draw.
+- There are five gates, and a horse that goes through one shuts it.
+- Outer rings allow more strides, and the fence may cut a gallop short. On meadow 1, a bolt from 1 o'clock runs 7 strides from the inner ring and 5 from the outer.
 - A horse that misses the gates grazes, and stops any gallop that would step into its circle. After three turns of the rings it trots back to its seat, which has ridden on without it. If that's taken, it waits.
+- A seat that two horses are due at goes to the children's horse, and then to the lower number, even if the other has waited longer.
 - A horse leaps over those that are still riding. It can't bolt if a grazing horse leaves it no room to land.
 - The inner ring's gallop is too short for any gate, so it's for blocking.
 - A brake cools for a round after it's used. Both sides may brake the same ring in one round, and there's no other way to pass.
-- There's no limit on the rounds, and no rule against repeating a position. **So a game can go on for ever.** On meadow 1366, Lively against Lively stands at two gates each, and repeats the same five rounds from round 16.
+- There's no limit on the rounds.
 - The meadows are numbered from 1 to 9999, and a first visit gets meadow 1.
 
 ## The rules that it keeps
