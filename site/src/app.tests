@@ -1,5 +1,8 @@
 import test_tabs { css, open_tab, role, wait }
-import ./driver { latest_moves, open_for_two, position, start_game, status, take_turns, whole_game }
+import ./driver {
+  latest_moves, open_after, open_for_two, position, shown_tip, start_game, status, take_turns,
+  whole_game,
+}
 
 with test_tabs
 
@@ -94,6 +97,36 @@ test "the tip tells of a chance or a threat" {
     "Steer a horse onto a colored mark, then bolt through that mark's gate.",
     "Look out! Duke is on the Star mark.",
   ]
+}
+
+test "the children are warned of a grazing horse that's due back on a mark" {
+  tab = open_after([:brake(:middle), :brake(:outer), :brake(:inner), :bolt(:duke), :brake(:middle)])
+  take_turns(tab, ["Brake the outer ring"])
+  expect shown_tip(tab) == "Look out! Duke will be back on the Star mark next round."
+}
+
+test "the parents are warned too, and a brake brings the horse back short of the mark" {
+  tab = open_after([
+    :brake(:inner), :brake(:inner),
+    :bolt(:pip), :brake(:middle),
+    :shift(:dot, :outward), :brake(:inner),
+    :brake(:middle),
+  ])
+  expect shown_tip(tab) == "Look out! Pip will be back on the Clover mark next round."
+  take_turns(tab, ["Brake the outer ring"])
+  expect tab.attribute("Pip", "aria-description") == "On the outer ring at 1 o'clock. Clover in 1"
+  expect tab.texts(css(".mount small"))[0] == "Clover in 1"
+}
+
+test "there's no warning of a seat that's due on a mark with another horse in it" {
+  tab = open_after([
+    :shift(:comet, :outward), :shift(:major, :outward),
+    :bolt(:pip), :brake(:inner),
+    :bolt(:dot), :shift(:major, :outward),
+    :brake(:middle),
+  ])
+  expect status(tab) == "Your move, parents." and tab.texts(css(".round b")) == ["4"]
+  expect shown_tip(tab) == "Steer a horse onto a colored mark, then bolt through that mark's gate."
 }
 
 test "on a phone, the board and every move fit on the screen" {

@@ -4,9 +4,13 @@
 //     inner   +2                                   Toffee 2, Velvet 4, Major 8, Comet 10
 //     middle  -3    Sun 4, Moon 11                 Dot 3, Maple 9
 //     outer   -1    Clover 0, Heart 6, Star 8      Pip 4, Duke 10
-import test_tabs { BrowserTab, css, open_tab, role, wait }
+import json
+import test_tabs { BrowserTab, css, open_blank_tab, open_tab, role, wait }
+import ./game { Move }
+import ./record { Record, Setup }
 
 pub fn status(tab: BrowserTab) -> Text { tab.texts(css(".prompt")).join("") }
+pub fn shown_tip(tab: BrowserTab) -> Text { tab.texts(css(".moves p")).join("") }
 pub fn latest_moves(tab: BrowserTab) -> List<Text> { tab.texts(css("[role=log] li")) }
 
 // Where something is drawn, to the nearest unit. Its transform begins "translate(X Y)".
@@ -29,6 +33,14 @@ pub fn start_game(tab: BrowserTab, choices: [Str], meadow: Int = 1) {
 pub fn open_for_two() -> BrowserTab {
   tab = open_tab("/")
   start_game(tab, ["Two players"])
+  tab
+}
+
+// Opens the page on a saved game for two, unless the setup says otherwise.
+pub fn open_after(moves: [Move], setup: Setup = Setup { page_side: none }) -> BrowserTab {
+  tab = open_blank_tab()
+  tab.store(:local, "game", json.encode(Record { setup, moves }))
+  tab.visit("/")
   tab
 }
 

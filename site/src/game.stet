@@ -338,15 +338,20 @@ pub fn Game.turn_rings(edit self) {
   claim @turn == :side(:children) and @round == old @round + 1
   claim @meadow == old @meadow
 
-  var places = copy @places
-  for edit place in places { place = @a_round_later(place) }
-  @places = with_grazers_back(places)
+  @places = @places_next_round()
   for edit brake in @brakes {
     brake = if brake == :held { :cooling } else { :off }
   }
 
   @turn = :side(:children)
   @round += 1
+}
+
+// Where the horses would be if the rings turned now, with the brakes as they stand.
+pub fn Game.places_next_round(self) -> Places {
+  var places = copy @places
+  for edit place in places { place = @a_round_later(place) }
+  with_grazers_back(places)
 }
 
 fn Game.carried(self, stall: Stall) -> Stall {

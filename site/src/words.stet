@@ -74,6 +74,15 @@ pub fn tip(game: Game, side: Side) -> Text {
     }
   }
 
+  next_places = game.places_next_round()
+  for rival in side.other().horses() {
+    if game.place(rival) is not :grazing(_) { continue }
+    :riding(seat) = next_places[Int(rival)] else continue
+    if gate_from(game.meadow, seat) is some(gate) and game.is_open(gate) {
+      return "Look out! {rival.title} will be back on the {gate.title} mark next round."
+    }
+  }
+
   "Steer a horse onto a colored mark, then bolt through that mark's gate."
 }
 

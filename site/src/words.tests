@@ -1,5 +1,5 @@
 import random { Rng }
-import ./carousel { all_stalls }
+import ./carousel { Stall, all_stalls }
 import ./deal { MeadowNumber, deal }
 import ./geometry { Point }
 import ./herd { Grazing, Place, Places }
@@ -70,6 +70,55 @@ test "the tip warns of a rival on a mark before one that's a round away" {
   expect tip(game, :children).starts_with("Look out! Maple is on the ")
 }
 
+fn away_from(seat: Stall, rounds_left: Int = 1) -> Place {
+  :grazing(Grazing { seat, spot: Point { x: 0, y: 300 }, rounds_left })
+}
+
+const steer = "Steer a horse onto a colored mark, then bolt through that mark's gate."
+const duke_is_due = "Look out! Duke will be back on the Sun mark next round."
+
+// A horse that isn't listed rides the inner ring, which has no marks.
+fn quiet_game_with(listed: [(Horse, Place)]) -> Game {
+  game_with(Horse.all.map(horse => (horse, Place.riding(inner(Int(horse))))) + listed)
+}
+
+fn childrens_tip(listed: [(Horse, Place)]) -> Text { tip(quiet_game_with(listed), :children) }
+
+test "a grazing rival is warned of once its time is up, if the gate is open" {
+  expect childrens_tip([(:duke, away_from(outer(11), rounds_left: each(0, 1)))]) == duke_is_due
+  expect childrens_tip([(:duke, away_from(outer(11), rounds_left: 2))]) == steer
+  expect childrens_tip([(:duke, away_from(outer(0)))]) == steer
+  expect childrens_tip([(:duke, away_from(outer(11))), (:pip, :home(:sun))]) == steer
+}
+
+test "a rival that would have to wait for its seat gets no warning" {
+  pip = each(Place.riding(outer(11)), away_from(outer(11)))
+  expect childrens_tip([(:duke, away_from(outer(11))), (:pip, pip)]) == steer
+}
+
+test "of two rivals that are due back on marks, the tip names the lower number" {
+  maple = away_from(outer(each(2, 11)))
+  expect childrens_tip([(:maple, maple)]).starts_with("Look out! Maple will be back")
+  expect childrens_tip([(:maple, maple), (:duke, away_from(outer(11)))]) == duke_is_due
+}
+
+test "every other tip comes before that of a rival that's due back" {
+  duke = (Horse.duke, away_from(outer(11)))
+  expect childrens_tip([duke, (:comet, :riding(outer(3)))]).starts_with("Comet is on a mark")
+  expect childrens_tip([duke, (:velvet, :riding(outer(3)))])
+    == "Look out! Velvet is on the Heart mark."
+  expect childrens_tip([duke, (:velvet, :riding(outer(2)))])
+    == "Look out! Velvet will be on the Heart mark next round."
+}
+
+test "a brake can hold an empty seat on a mark, or keep it from one" {
+  (hour, braked) = (each(0, 11), each(Ring.inner, Ring.outer))
+  game = quiet_game_with([(:pip, away_from(outer(hour)))]).at_next_turn(:brake(braked))
+  is_due = (hour, braked) is (0, :outer) | (11, :inner)
+  expect tip(game, :parents)
+    == if is_due { "Look out! Pip will be back on the Sun mark next round." } else { steer }
+}
+
 // It's this side's turn. One of its horses is home, one is in a rival's lane, and the rest ride.
 fn scattered(meadow: Meadow, side: Side, edit rng: Rng) -> Game {
   var stalls = copy all_stalls, places: Places = [:home(:sun); 8]
@@ -115,5 +164,35 @@ test "the tip gives the most urgent warning, and never a false one" (number: Mea
     if side.horses().any(horse => game.can_score(horse)) { continue }
     (given, warnings) = (tip(game, side), fair_warnings(game, side))
     if warnings.is_empty() { expect given.starts_with("Steer") } else { expect warnings.has(given) }
+  }
+}
+
+// Lets the round go by, and gives the warning for the first rival that came back on a mark.
+fn warning_by_playing(game: Game, side: Side) -> Text {
+  var later = game
+  while later.round == game.round { later = later.at_next_turn(:brake(:inner)) }
+  for rival in side.other().horses() {
+    if game.stall(rival) is none
+        and later.stall(rival) is some(seat)
+        and gate_from(later.meadow, seat) is some(gate)
+        and later.is_open(gate) {
+      return "Look out! {rival.title} will be back on the {gate.title} mark next round."
+    }
+  }
+
+  steer
+}
+
+test "a rival never comes back on a mark while the tip says to steer" (number: MeadowNumber) {
+  var game = deal(number), rng = random.new(number)
+  for _ in 0..80 {
+    side = game.mover() else break
+    given = tip(game, side)
+    if game.allows(:brake(:inner)) and (given == steer or given.contains("will be back")) {
+      expect given == warning_by_playing(game, side)
+    }
+
+    moves = game.legal_moves()
+    game = game.at_next_turn(moves[rng.below(moves.size)])
   }
 }
