@@ -18,6 +18,7 @@
 /* These classes color whatever belongs to a side, a ring or a gate, on the board or off it. */
 .side-children { --side: #d93a2f; --mane: #ffd564 }
 .side-parents { --side: #2857ad; --mane: #eef4ff }
+.side-neither { --side: var(--faded-ink) }
 .ring-inner { --wood: #f6e3ba }
 .ring-middle { --wood: #e9c68f }
 .ring-outer { --wood: #d9a86c }

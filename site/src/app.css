@@ -19,6 +19,7 @@ header p { margin: 2px 0 0; color: #bfcbdc; font-size: 0.9rem }
 /* The booth wears a striped awning with a scalloped edge. */
 .booth {
   grid-area: booth;
+  position: relative;
   display: grid;
   gap: 12px;
   padding: 40px 16px 12px;
@@ -33,6 +34,22 @@ header p { margin: 2px 0 0; color: #bfcbdc; font-size: 0.9rem }
 }
 
 .prompt { margin: 0; font: 700 1.3rem/1.25 var(--font-heading); text-align: center }
+
+/* This hangs over the awning, so that it moves no button, even on a phone. */
+.repeat {
+  position: absolute;
+  inset: 0 0 auto;
+  align-content: center;
+  min-height: 28px;
+  margin: 0;
+  padding: 0 4px;
+  border-radius: 14px 14px 0 0;
+  background: var(--gold);
+  font-size: 0.8rem;
+  line-height: 1.1;
+  text-align: center;
+  text-wrap: balance;
+}
 
 footer {
   grid-area: footer;

@@ -21,9 +21,14 @@ view Page() {
     </header>
     <div class="stage">
       <Board/>
-      if session.game.winner() is some(winner) { <Finale winner={winner}/> }
+      if session.game.is_over() { <Finale/> }
     </div>
     <div class="booth">
+      if session.game.times_seen == 2 and not session.game.is_over() {
+        <p class="repeat" role="alert">
+          "This position has come up twice. A third time is a draw."
+        </p>
+      }
       <Scoreboard/>
       <p class="prompt" role="status">{prompt()}</p>
       <Controls/>
@@ -60,6 +65,7 @@ view Page() {
 fn prompt() -> Text {
   if session.hint is some(move) { return words.advice(move) }
   if session.game.winner() is some(side) { return "The {side.name} win!" }
+  if session.game.is_drawn() { return "It's a draw!" }
   if session.playable_side is some(side) { return "Your move, {side.name}." }
   side = session.game.mover() else return "The rings turn…"
   if side == session.setup.page_side { "The {side.name} take their turn…" } else { "One moment…" }

@@ -1,8 +1,10 @@
+import sim { always }
 import test_tabs { css, open_tab, role, wait }
 import ./driver {
-  latest_moves, open_after, open_for_two, position, shown_tip, start_game, status, take_turns,
-  whole_game,
+  latest_moves, open_after, open_for_two, position, result_lines, seen_twice, shown_tip, start_game,
+  status, take_turns, whole_game,
 }
+import ./samples { braking_for }
 
 with test_tabs
 
@@ -68,6 +70,7 @@ test "the finale gives the result, and offers this meadow or another" {
   tab = open_for_two()
   take_turns(tab, whole_game)
   expect tab.is_visible("Hooray for the children!") and tab.is_visible("3 gates to 2, in 6 rounds.")
+  expect tab.count(css(".confetti")) == 1
   offer = each("This one again", "Another meadow")
   tab.click(offer)
   expect tab.is_visible("Meadow 1, for two players") == (offer == "This one again")
@@ -78,6 +81,7 @@ test "the rules open and close" {
   tab = open_tab("/")
   tab.click("Rules")
   expect tab.has_text(css(".help"), "7 strides from the inner ring, 10 from the middle and 13 from")
+  expect tab.has_text(css(".help"), "A position that comes up three times is a draw")
   tab.click("Let's ride")
   expect tab.count(css(".help")) == 0
 }
@@ -170,4 +174,50 @@ test "the page says \"Your move\" just when it would take one" {
       wait(400ms)
     }
   }
+}
+
+test "a draw has no confetti, takes no move or hint, and offers this meadow or another" {
+  tab = open_after(braking_for(49))
+  expect status(tab) == "It's a draw!" and shown_tip(tab) == "That was the last gallop."
+  expect tab.count(css(".confetti, .choosable, .tile:not([disabled])")) == 0
+  expect tab.is_disabled("Hint") and not tab.is_visible(seen_twice)
+  shown = tab.screen()
+  for key in ["1", "b", "s", "d", "h"] { tab.press(key) }
+  expect tab.screen() == shown
+
+  offer = each("This one again", "Another meadow")
+  tab.click(offer)
+  expect tab.is_visible("Meadow 1, for two players") == (offer == "This one again")
+  expect result_lines(tab) == [] and status(tab) == "Your move, children."
+}
+
+test "the word of a repeat stays all through its round, beside the tip" {
+  set_time_limit(120s)
+  tab = open_after(braking_for(25))
+  expect shown_tip(tab) == "Look out! Duke will be on the Star mark next round."
+  always(
+    () => tab.is_visible(seen_twice),
+    () => {
+      tab.click("Pip")
+      tab.click("Hint")
+      take_turns(tab, ["Brake the outer ring"])
+      tab.click("Brake the outer ring")
+      wait(1s)
+    },
+  )
+
+  expect status(tab) == "The rings turn…"
+  wait(2s)
+  expect tab.texts(css(".round b")) == ["27"] and not tab.is_visible(seen_twice)
+}
+
+test "on a phone, the word of a repeat fits with the board, the score and every move" {
+  set_time_limit(120s)
+  tab = open_after(braking_for(25))
+  tab.resize(each(320, 390), 800)
+  expect not tab.overflows_horizontally(css("html"))
+    and not tab.overflows_horizontally(css(".repeat"))
+  (notice, brake) = (tab.bounding_box(css(".repeat")), tab.bounding_box("Brake the outer ring"))
+  expect notice.y >= 0.0 and notice.y + notice.height <= tab.bounding_box(css(".scores")).y
+  expect tab.bounding_box(css(".stage")).y >= 0.0 and brake.y + brake.height <= 800.0
 }

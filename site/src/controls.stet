@@ -20,7 +20,7 @@ pub view Controls() {
         <p>
           if session.playable_side is some(side) {
             {words.tip(session.game, side)}
-          } else if session.game.winner() is none {
+          } else if not session.game.is_over() {
             "Hold on tight!"
           } else {
             "That was the last gallop."

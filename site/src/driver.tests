@@ -12,6 +12,9 @@ import ./record { Record, Setup }
 pub fn status(tab: BrowserTab) -> Text { tab.texts(css(".prompt")).join("") }
 pub fn shown_tip(tab: BrowserTab) -> Text { tab.texts(css(".moves p")).join("") }
 pub fn latest_moves(tab: BrowserTab) -> List<Text> { tab.texts(css("[role=log] li")) }
+pub fn result_lines(tab: BrowserTab) -> List<Text> { tab.texts(css(".finale h2, .finale p")) }
+
+pub const seen_twice = "This position has come up twice. A third time is a draw."
 
 // Where something is drawn, to the nearest unit. Its transform begins "translate(X Y)".
 pub fn position(tab: BrowserTab, selector: Str) -> (Int, Int) {

@@ -1,19 +1,24 @@
-// What shows over the carousel when a game is won.
-import ./herd { Side }
+// What shows over the carousel when a game is won or drawn.
 import ./meadow { Gate }
 import ./new_game { random_meadow }
 import ./record { Setup }
 import ./session
+import ./words
 
 const confetti_count = 60
 
-pub view Finale(winner: Side) {
-  game = session.game
+pub view Finale() {
+  live winner = session.game.winner()
 
-  if winner != session.setup.page_side { <Confetti/> }
-  <section class="finale side-{winner.name}" aria-label="Result">
-    <h2>"Hooray for the {winner.name}!"</h2>
-    <p>"{game.score(winner)} gates to {game.score(winner.other())}, in {game.round} rounds."</p>
+  if @winner is some(side) and side != session.setup.page_side { <Confetti/> }
+  <section class="finale side-{@winner?.name else "neither"}" aria-label="Result">
+    if @winner is some(side) {
+      <h2>"Hooray for the {side.name}!"</h2>
+    } else {
+      <h2>"It's a draw!"</h2>
+      <p>"The same position came up three times."</p>
+    }
+    <p>{words.final_score(session.game)}</p>
     <button
       class="primary"
       autofocus

@@ -11,6 +11,7 @@ import ./meadow { Gate, Meadow, is_on_carousel }
 
 pub const horses_to_win = 3
 pub const grazing_rounds = 3
+const times_to_draw = 3
 
 pub type Move = shift(Horse, Way) | brake(Ring) | bolt(Horse)
 pub Move is Json
@@ -20,12 +21,21 @@ pub type Turn = side(Side) | rings
 // A brake has to cool for a round after it's used, so that nobody can hold a ring for ever.
 pub type Brake = off | held | cooling
 
+// This is all that counts when the starts of two rounds are compared. No brake is held then.
+pub data Position { places: Places, brakes: [Brake; 3] }
+
 pub type Game {
   pub readonly meadow: Meadow,
   pub readonly places: Places,
-  pub readonly brakes: [Brake; 3] = [:off, :off, :off],
+  pub readonly brakes: [Brake; 3],
   pub readonly turn: Turn = :side(:children),
   pub readonly round: Int = 1,
+
+  // The position that each round began with, up to this one.
+  pub readonly history: List<Position>,
+
+  // How many times the position that this round began with has come up.
+  pub readonly times_seen: Int = 1,
 }
   // No stall holds two horses, and nor does any gate.
   claim every a in 0..8 {
@@ -53,9 +63,11 @@ pub fn Game.start(meadow: Meadow, places: Places) -> Game? {
   claim if result is some(game) { game.is_at_first_turn() }
 
   if not are_apart(places) { return none }
-  Game { meadow, places }
+  brakes: [Brake; 3] = [:off, :off, :off]
+  Game { meadow, places, brakes, history: [Position { places, brakes }] }
 }
 
+pub fn Game.position(self) -> Position { Position { places: @places, brakes: @brakes } }
 pub fn Game.place(self, horse: Horse) -> Place { @places[Int(horse)] }
 pub fn Game.brake(self, ring: Ring) -> Brake { @brakes[Int(ring)] }
 pub fn Game.is_free(self, stall: Stall) -> Bool { not @places.has(:riding(stall)) }
@@ -106,14 +118,22 @@ proof fn five_get_home_at_most(game: Game) {
     == Gate.all.sum(gate => game.places.count(place => place == :home(gate)))
 }
 
+pub fn Game.is_drawn(self) -> Bool { @times_seen >= times_to_draw }
+pub fn Game.is_over(self) -> Bool { @is_drawn() or @winner() is not none }
+
+// A draw is found at the start of a round, which then isn't played.
+pub fn Game.rounds_played(self) -> Int {
+  if @is_drawn() { @round - 1 } else { @round }
+}
+
 // The side that has to move, or none if the rings are due to turn or the game is over.
 pub fn Game.mover(self) -> Side? {
   claim every asked: Side {
-    (result == asked) == (@turn == :side(asked) and @winner() is none)
+    (result == asked) == (@turn == :side(asked) and @winner() is none and not @is_drawn())
   }
 
   :side(side) = @turn else return none
-  if @winner() is none { side } else { none }
+  if @is_over() { none } else { side }
 }
 
 fn Game.obstacles(self) -> Obstacles {
@@ -345,6 +365,9 @@ pub fn Game.turn_rings(edit self) {
 
   @turn = :side(:children)
   @round += 1
+  position = Position { places: @places, brakes: @brakes }
+  @history.push(position)
+  @times_seen = @history.count(earlier => earlier == position)
 }
 
 // Where the horses would be if the rings turned now, with the brakes as they stand.
@@ -397,9 +420,12 @@ pub fn Game.at_next_turn(self, move: Move) -> Game {
   claim result == by_the_rules(self, move)
   claim result.meadow == @meadow
 
-  // Either that move has won, or it's the other side's turn.
-  claim @mover() is some(side) and (result.winner() == side or result.mover() == side.other())
-  claim result.round == @round + Int(result.mover() == :children)
+  // That move has won, or it's the other side's turn, or the round has ended in a draw.
+  claim @mover() is some(side)
+    and (result.winner() == side
+      or result.mover() == side.other()
+      or (side == :parents and result.is_drawn()))
+  claim result.round == @round + Int(result.mover() == :children or result.is_drawn())
 
   @after_move(move).after_rings()
 }

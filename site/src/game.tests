@@ -1,5 +1,7 @@
 import ./geometry { Point }
-import ./samples { game_with, inner, middle, outer, square_meadow }
+import ./samples {
+  braking_for, game_after, game_with, inner, middle, outer, square_meadow, standoff,
+}
 
 fn grazing_at(x: Int, y: Int, from: Stall = inner(0)) -> Place {
   :grazing(Grazing { seat: from, spot: Point { x, y }, rounds_left: 3 })
@@ -115,4 +117,38 @@ test "the parents win in the same way, and then the rings don't turn" {
   won = game.at_next_turn(:bolt(:duke))
   expect won.winner() == :parents and won.legal_moves() == []
   expect won.round == 1 and won.stall(:pip) == middle(4)
+}
+
+test "a position repeats only if each horse has its own place, and the same brakes are cooling" {
+  var game = game_after(1, [])
+  for move in braking_for(49) {
+    expect game.times_seen == if game.round < 26 { 1 } else { 2 }
+    game = game.at_next_turn(move)
+  }
+
+  expect game.is_drawn() and game.winner() is none
+  expect game.legal_moves() == [] and not game.are_rings_due()
+}
+
+test "a standoff at two gates each is drawn, though a horse bolts in each circle" {
+  var game = game_after(1366, [])
+  for move in standoff {
+    expect game.times_seen == if game.round < 21 { 1 } else { 2 }
+    game = game.at_next_turn(move)
+  }
+
+  expect game.is_drawn() and (game.score(:children), game.score(:parents)) == (2, 2)
+}
+
+test "the position of round 1 counts" {
+  // Pip and Duke step out and in by turns, which brings every horse back after 24 rounds.
+  others = Horse.all.map(horse => (horse, Place.riding(outer(Int(horse)))))
+  var game = game_with(others + [(:pip, :riding(inner(0))), (:duke, :riding(inner(6)))])
+  for round in 1..=48 {
+    expect game.times_seen == if round < 25 { 1 } else { 2 }
+    way = if round % 2 == 1 { Way.outward } else { Way.inward }
+    play_round(edit game, :shift(:pip, way), :shift(:duke, way))
+  }
+
+  expect game.is_drawn()
 }

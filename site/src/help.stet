@@ -42,6 +42,12 @@ pub view Help(on.close) {
       "After {grazing_rounds} rounds it trots back to its seat, or waits until that's free. "
       "So a short bolt from the inner ring can spoil a rival's run."
     </p>
+    <p>
+      <b>"A position that comes up three times is a draw,"</b>
+      " whatever the score. Positions are compared at the start of each round. "
+      "They're the same if each horse is in the same place, and the same brakes are cooling. "
+      "For a grazing horse, that's the same spot, seat and rounds left."
+    </p>
     <details class="wide-only">
       <summary>"Keys"</summary>
       <shortcuts.Sheet commands={keys.commands}/>

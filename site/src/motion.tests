@@ -19,7 +19,7 @@ test "every horse goes smoothly from where it was to where the rules put it" (
 ) {
   var game = deal(number)
   for pick in picks {
-    if game.winner() is not none { return }
+    if game.is_over() { return }
     before = copy game
     moves = game.legal_moves()
     if game.are_rings_due() {

@@ -13,6 +13,7 @@ pub table Skill | title: Str | rounds: Int {
 }
 
 const victory = 100_000
+const even_game = 0
 const gate_value = 1000
 
 // What it's worth to be this many rounds from a gate's mark.
@@ -65,6 +66,7 @@ fn Search.value(self, game: Game, floor: Int, ceiling: Int) -> Int {
     return if winner == @side { worth } else { -worth }
   }
 
+  if game.is_drawn() { return even_game }
   if game.round > @last_round { return @estimate(game) }
 
   var low = floor, high = ceiling

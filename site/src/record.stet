@@ -35,7 +35,7 @@ pub fn Record.replay(self) -> Replay {
   claim if played < @moves.size { not result.game.allows(@moves[played]) }
 
   // Undo and the list of moves tell whose a move was by its place in the record.
-  claim result.game.winner() is not none or result.game.mover() == side_of_move(played)
+  claim result.game.is_over() or result.game.mover() == side_of_move(played)
 
   var game = deal(@setup.meadow), reports = List<Text>()
   spec start = game

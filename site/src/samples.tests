@@ -1,7 +1,8 @@
 // A meadow that's simple enough to work out by hand. Its fence is centered 100 to the right of the
 // hub, and each gate is at the end of a lane that's level or upright.
 import ./carousel { Hour, Stall }
-import ./game { Game }
+import ./deal { MeadowNumber, deal }
+import ./game { Game, Move }
 import ./geometry { Point }
 import ./herd { Horse, Place, Places }
 import ./meadow { Meadow }
@@ -30,3 +31,44 @@ pub fn game_with(listed: [(Horse, Place)]) -> Game {
   for (horse, place) in listed { places[Int(horse)] = place }
   Game.start(square_meadow, places) else panic("two horses share a place")
 }
+
+pub fn game_after(number: MeadowNumber, moves: [Move]) -> Game {
+  var game = deal(number)
+  for move in moves { game = game.at_next_turn(move) }
+  game
+}
+
+// Both sides brake the inner ring in odd rounds, and the middle ring in even ones. On meadow 1,
+// round 26 is the first to repeat a position, and it's a draw after round 49.
+pub fn braking_for(rounds: Int) -> List<Move> {
+  List.filled_by(2 * rounds, at => Move.brake(if at % 4 < 2 { :inner } else { :middle }))
+}
+
+// On meadow 1366 this reaches two gates each, and is drawn by going round its circle twice.
+pub const standoff: List<Move> = standoff_opening + standoff_circle + standoff_circle
+
+const standoff_opening: List<Move> = [
+  :shift(:toffee, :outward), :shift(:major, :outward),
+  :shift(:dot, :outward), :shift(:maple, :outward),
+  :shift(:toffee, :outward), :bolt(:maple),
+  :brake(:inner), :brake(:outer),
+  :brake(:middle), :shift(:duke, :inward),
+  :bolt(:dot), :shift(:velvet, :outward),
+  :bolt(:toffee), :shift(:duke, :inward),
+  :bolt(:comet), :shift(:duke, :outward),
+  :shift(:pip, :inward), :shift(:major, :inward),
+  :shift(:pip, :inward), :shift(:velvet, :outward),
+  :brake(:middle), :bolt(:velvet),
+  :shift(:pip, :outward), :shift(:duke, :inward),
+  :brake(:inner), :brake(:inner),
+  :shift(:pip, :inward), :shift(:duke, :outward),
+  :shift(:pip, :outward), :shift(:major, :outward),
+]
+
+const standoff_circle: List<Move> = [
+  :brake(:middle), :shift(:duke, :inward),
+  :brake(:inner), :brake(:inner),
+  :bolt(:comet), :shift(:duke, :outward),
+  :shift(:pip, :inward), :shift(:major, :inward),
+  :shift(:pip, :outward), :shift(:major, :outward),
+]

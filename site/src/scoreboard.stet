@@ -8,7 +8,7 @@ import ./session
 pub view Scoreboard() {
   <div class="scores">
     <Score side={:children}/>
-    <p class="round">"Round " <b>"{session.game.round}"</b></p>
+    <p class="round">"Round " <b>"{session.game.rounds_played()}"</b></p>
     <Score side={:parents}/>
   </div>
 }

@@ -117,7 +117,7 @@ action play_out(opening: Move?) {
   restart if running
 
   if opening is some(move) { await show_move(move) }
-  while @game.winner() is none {
+  while not @game.is_over() {
     match @game.turn {
       :rings => await show_rings_turning()
       :side(side) if side == @setup.page_side => {

@@ -2,11 +2,12 @@ import json
 import random
 import test_tabs { BrowserTab, TabStorageArea, css, open_blank_tab, open_tab, wait }
 import ./driver {
-  latest_moves, let_it_play, open_for_two, position, start_game, status, take_turns, whole_game,
+  latest_moves, let_it_play, open_after, open_for_two, position, result_lines, seen_twice, start_game, status, take_turns, whole_game,
 }
 import ./carousel { Ring }
 import ./planner { Skill }
 import ./pose { pose_of }
+import ./samples { braking_for, standoff }
 
 with test_tabs
 
@@ -261,4 +262,95 @@ test "whatever three tabs do, each keeps its own game, and a new one opens on th
     if deed is :play | :undo | :start { latest = records[at] }
     for shown, tab in tabs { expect_to_show(tab, records[shown].replay().game) }
   }
+}
+
+fn expect_round(tab: BrowserTab, round: Int, is_repeat: Bool) {
+  expect tab.texts(css(".round b")) == ["{round}"] and result_lines(tab) == []
+  expect tab.is_visible(seen_twice) == is_repeat
+}
+
+fn expect_draw(tab: BrowserTab, score: Str) {
+  expect result_lines(tab) == ["It's a draw!", "The same position came up three times.", score]
+}
+
+fn play_moves(tab: BrowserTab, moves: [Move], first_repeat: Int) {
+  for at, move in moves {
+    round = at / 2 + 1
+    expect_round(tab, round, is_repeat: round >= first_repeat)
+    click_move(tab, move)
+    let_it_play(tab)
+  }
+}
+
+test "a game of nothing but brakes is drawn after 49 rounds, and a new one counts afresh" {
+  set_time_limit(120s)
+  tab = open_for_two()
+  play_moves(tab, braking_for(49), first_repeat: 26)
+  expect_draw(tab, "0 gates to 0, in 49 rounds.")
+  expect tab.texts(css(".round b")) == ["49"]
+  tab.click("This one again")
+  play_moves(tab, braking_for(3), first_repeat: 26)
+}
+
+test "a standoff is drawn after 25 rounds" {
+  set_time_limit(120s)
+  tab = open_after([], Setup { meadow: 1366, page_side: none })
+  play_moves(tab, standoff, first_repeat: 21)
+  expect_draw(tab, "2 gates to 2, in 25 rounds.")
+}
+
+test "a draw outlasts a reload and can be undone, even in an old save that went on past it" {
+  tab = open_after(braking_for(each(49, 60)))
+  expect_draw(tab, "0 gates to 0, in 49 rounds.")
+  tab.reload()
+  expect_draw(tab, "0 gates to 0, in 49 rounds.")
+  tab.click("Undo")
+  expect_round(tab, 49, is_repeat: true)
+  expect status(tab) == "Your move, parents."
+  take_turns(tab, ["Brake the outer ring"])
+  expect_round(tab, 50, is_repeat: false)
+  take_turns(tab, ["Undo", "Brake the inner ring"])
+  expect_draw(tab, "0 gates to 0, in 49 rounds.")
+}
+
+test "a position that was undone no longer counts, and a reload doesn't count it again" {
+  tab = open_after(braking_for(25))
+  for _ in 0..3 {
+    tab.click("Undo")
+    expect_round(tab, 25, is_repeat: false)
+    take_turns(tab, ["Brake the inner ring"])
+    expect_round(tab, 26, is_repeat: true)
+  }
+
+  tab.reload()
+  expect_round(tab, 26, is_repeat: true)
+}
+
+test "Undo or a reload while the drawing move is shown agrees with watching it" {
+  set_time_limit(120s)
+  tab = open_after(braking_for(49)[..97])
+  tab.set_frame_rate(5)
+  tab.click("Brake the inner ring")
+  wait(each(200ms, 1s))
+  reaction = each(Reaction.all)
+  if reaction == :reload { tab.reload() }
+  if reaction == :undo { tab.click("Undo") }
+  let_it_play(tab)
+  if reaction == :undo {
+    expect_round(tab, 49, is_repeat: true)
+  } else {
+    expect_draw(tab, "0 gates to 0, in 49 rounds.")
+  }
+}
+
+test "the page stops at a draw from either side, and Undo gives the person their move again" {
+  person = each(Side.all)
+  last = standoff.size - 2 + Int(person)
+  tab = open_after(standoff[..last], Setup { meadow: 1366, page_side: person.other(), skill: :lively })
+  click_move(tab, standoff[last])
+  let_it_play(tab)
+  expect_draw(tab, "2 gates to 2, in 25 rounds.")
+  take_turns(tab, ["Undo"])
+  expect_round(tab, 25, is_repeat: true)
+  expect status(tab) == "Your move, {person.name}."
 }

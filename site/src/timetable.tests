@@ -44,7 +44,9 @@ test "a mark is no use to a side that has already moved this round" {
 // Plays on, without touching the horse or its ring, until it's on an open gate's mark at its turn.
 fn alignment_by_playing(start: Game, horse: Horse) -> Alignment? {
   var game = start
-  while game.round <= start.round + 14 {
+
+  // By the time that this is drawn, the horse has been everywhere that it ever will.
+  while game.round <= start.round + 14 and not game.is_drawn() {
     stall = try game.stall(horse)
     if game.mover() == horse.side
         and gate_from(game.meadow, stall) is some(gate)
@@ -69,8 +71,8 @@ test "a forecast comes true" (number: MeadowNumber, picks: List<u8>, braked: Rin
     game = game.at_next_turn(moves[Int(pick) % moves.size])
   }
 
-  if game.winner() is not none { return }
-  if braked is some(ring) { game = game.at_next_turn(:brake(ring)) }
+  if braked is some(ring) and not game.is_over() { game = game.at_next_turn(:brake(ring)) }
+  if game.is_over() { return }
   for horse in Horse.all {
     expect next_alignment(game, horse) == alignment_by_playing(game, horse)
   }

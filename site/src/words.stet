@@ -86,6 +86,13 @@ pub fn tip(game: Game, side: Side) -> Text {
   "Steer a horse onto a colored mark, then bolt through that mark's gate."
 }
 
+// The winner's gates come first, or the children's in a draw.
+pub fn final_score(game: Game) -> Text {
+  first = game.winner() else Side.children
+  gates = game.score(first).with_noun("gate", "gates")
+  "{gates} to {game.score(first.other())}, in {game.rounds_played()} rounds."
+}
+
 pub fn advice(move: Move) -> Text {
   match move {
     :shift(horse, way) => "Try shifting {horse.title} {way.name}."

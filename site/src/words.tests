@@ -4,7 +4,7 @@ import ./deal { MeadowNumber, deal }
 import ./geometry { Point }
 import ./herd { Grazing, Place, Places }
 import ./meadow { Meadow }
-import ./samples { game_with, inner, middle, outer }
+import ./samples { braking_for, game_with, inner, middle, outer }
 
 fn grazing_at(x: Int, y: Int, rounds_left: Int = 2) -> Place {
   :grazing(Grazing { seat: inner(0), spot: Point { x, y }, rounds_left })
@@ -195,4 +195,18 @@ test "a rival never comes back on a mark while the tip says to steer" (number: M
     moves = game.legal_moves()
     game = game.at_next_turn(moves[rng.below(moves.size)])
   }
+}
+
+fn drawn_score(home: [(Horse, Place)]) -> Text {
+  var game = quiet_game_with(home)
+  for move in braking_for(17) { game = game.at_next_turn(move) }
+  expect game.is_drawn()
+  final_score(game)
+}
+
+test "a draw's score gives the children's gates first, and a win's gives the winner's" {
+  expect drawn_score([(:pip, :home(:sun))]) == "1 gate to 0, in 17 rounds."
+  expect drawn_score([(:duke, :home(:sun))]) == "0 gates to 1, in 17 rounds."
+  won = game_with([(:duke, :home(:sun)), (:maple, :home(:moon)), (:major, :home(:star))])
+  expect final_score(won).starts_with("3 gates to 0, ")
 }
