@@ -7,6 +7,7 @@ import ./gallop {
 }
 import ./geometry { are_within }
 import ./herd { Grazing, Horse, Place, Places, Side, are_apart }
+import ./history { History, Position }
 import ./meadow { Gate, Meadow, is_on_carousel }
 
 pub const horses_to_win = 3
@@ -21,9 +22,6 @@ pub type Turn = side(Side) | rings
 // A brake has to cool for a round after it's used, so that nobody can hold a ring for ever.
 pub type Brake = off | held | cooling
 
-// This is all that counts when the starts of two rounds are compared. No brake is held then.
-pub data Position { places: Places, brakes: [Brake; 3] }
-
 pub type Game {
   pub readonly meadow: Meadow,
   pub readonly places: Places,
@@ -32,7 +30,7 @@ pub type Game {
   pub readonly round: Int = 1,
 
   // The position that each round began with, up to this one.
-  pub readonly history: List<Position>,
+  pub readonly history: History,
 
   // How many times the position that this round began with has come up.
   pub readonly times_seen: Int = 1,
@@ -64,7 +62,7 @@ pub fn Game.start(meadow: Meadow, places: Places) -> Game? {
 
   if not are_apart(places) { return none }
   brakes: [Brake; 3] = [:off, :off, :off]
-  Game { meadow, places, brakes, history: [Position { places, brakes }] }
+  Game { meadow, places, brakes, history: History(Position { places, brakes }) }
 }
 
 pub fn Game.position(self) -> Position { Position { places: @places, brakes: @brakes } }
@@ -366,8 +364,8 @@ pub fn Game.turn_rings(edit self) {
   @turn = :side(:children)
   @round += 1
   position = Position { places: @places, brakes: @brakes }
-  @history.push(position)
-  @times_seen = @history.count(earlier => earlier == position)
+  @history.add(position)
+  @times_seen = @history.times(position)
 }
 
 // Where the horses would be if the rings turned now, with the brakes as they stand.
