@@ -42,6 +42,14 @@ pub type Game {
   // A round has only two moves, so one of the three brakes is always ready.
   claim brakes_that_are(:held, @brakes) <= moves_before(@turn)
   claim brakes_that_are(:cooling, @brakes) <= 2
+  claim if @turn == :side(:children) {
+    @times_seen == @history.times(Position { places: @places, brakes: @brakes })
+  }
+  // Play never goes on past a third time, and nobody has won by then.
+  claim every position: Position { @history.times(position) < 3 or @times_seen >= 3 }
+  claim if @times_seen >= 3 {
+    @turn == :side(:children) and @horses_home(:children) < 3 and @horses_home(:parents) < 3
+  }
 
 spec fn brakes_that_are(state: Brake, brakes: [Brake; 3]) -> Int {
   Int(brakes[0] == state) + Int(brakes[1] == state) + Int(brakes[2] == state)
@@ -52,7 +60,10 @@ spec fn moves_before(turn: Turn) -> Int {
 }
 
 pub spec fn Game.is_at_first_turn(self) -> Bool {
-  @round == 1 and @turn == :side(:children) and every brake in @brakes { brake == :off }
+  @round == 1
+    and @turn == :side(:children)
+    and every brake in @brakes { brake == :off }
+    and every position: Position { @history.times(position) == Int(position == @position()) }
 }
 
 pub fn Game.start(meadow: Meadow, places: Places) -> Game? {
@@ -116,7 +127,15 @@ proof fn five_get_home_at_most(game: Game) {
     == Gate.all.sum(gate => game.places.count(place => place == :home(gate)))
 }
 
-pub fn Game.is_drawn(self) -> Bool { @times_seen >= times_to_draw }
+pub fn Game.is_drawn(self) -> Bool {
+  claim result == any position: Position { @history.times(position) >= 3 }
+
+  // A draw never takes away a win, and the rings stand still after it.
+  claim if result { @winner() is none and not @are_rings_due() }
+
+  @times_seen >= times_to_draw
+}
+
 pub fn Game.is_over(self) -> Bool { @is_drawn() or @winner() is not none }
 
 // A draw is found at the start of a round, which then isn't played.
@@ -235,6 +254,10 @@ pub fn Game.play(edit self, move: Move) -> Bool {
 
   claim @round == old @round
 
+  // Nobody moves after a draw, and no position is counted in the middle of a round.
+  claim if (old self).is_drawn() { not result }
+  claim identical(@history, old @history) and @times_seen == old @times_seen
+
   // A shift takes its horse to the stall beside it.
   claim if result and move is :shift(horse, way) {
     (old self).place(horse) is :riding(from)
@@ -303,7 +326,7 @@ pub fn Game.are_rings_due(self) -> Bool { @turn == :rings and @winner() is none 
 
 // Ends the round.
 pub fn Game.turn_rings(edit self) {
-  require @turn == :rings
+  require @are_rings_due()
 
   // Each unbraked ring advances its whole number of stalls, and a braked one stands still.
   claim every horse: Horse {
@@ -353,6 +376,11 @@ pub fn Game.turn_rings(edit self) {
     }
   }
 
+  // The position that the next round begins with has come up once more, and no other has.
+  claim every position: Position {
+    @history.times(position) == (old @history).times(position) + Int(position == @position())
+  }
+
   claim @turn == :side(:children) and @round == old @round + 1
   claim @meadow == old @meadow
 
@@ -370,6 +398,10 @@ pub fn Game.turn_rings(edit self) {
 
 // Where the horses would be if the rings turned now, with the brakes as they stand.
 pub fn Game.places_next_round(self) -> Places {
+  claim every a in 0..8 {
+    every b in 0..a { result[a] is :grazing(_) or result[a] != result[b] }
+  }
+
   var places = copy @places
   for edit place in places { place = @a_round_later(place) }
   with_grazers_back(places)

@@ -10,12 +10,14 @@ pub data Position { places: Places, brakes: [Brake; 3] }
 pub type History { root: Tree }
 
 type Tree = empty | node(Frozen<Node>)
-type Node { digest: Digest, position: Frozen<Position>, lower: Tree, higher: Tree }
+type Node { digest: Digest, position: Frozen<Position>, times: Int = 1, lower: Tree, higher: Tree }
 
 const digest_count = 1_000_003
 type Digest = Int where 0 <= it < digest_count
 
 pub fn History.new(first: Position) -> History {
+  claim every asked: Position { result.times(asked) == Int(asked == first) }
+
   var history = History { root: :empty }
   history.add(first)
   history
@@ -24,6 +26,10 @@ pub fn History.new(first: Position) -> History {
 pub fn History.times(self, position: Position) -> Int { @root.count(digest_of(position), position) }
 
 pub fn History.add(edit self, position: Position) {
+  claim every asked: Position {
+    @times(asked) == (old self).times(asked) + Int(asked == position)
+  }
+
   @root = @root.plus(digest_of(position), position)
 }
 
@@ -38,16 +44,26 @@ fn digest_of(position: Position) -> Digest {
   digest
 }
 
+fn Node.holds(self, digest: Digest, position: Position) -> Bool {
+  digest == @digest and position == @position.value
+}
+
 fn Tree.count(self, digest: Digest, position: Position) -> Int {
   :node(node) = self else return 0
+  if node.holds(digest, position) { return node.times }
   if digest < node.digest { return node.lower.count(digest, position) }
-  Int(digest == node.digest and position == node.position.value)
-    + node.higher.count(digest, position)
+  node.higher.count(digest, position)
 }
 
 fn Tree.plus(self, digest: Digest, position: Position) -> Tree {
+  claim every sought: Digest, asked: Position {
+    result.count(sought, asked)
+      == @count(sought, asked) + Int(sought == digest and asked == position)
+  }
+
   :node(Frozen.of(match self {
     :empty => Node { digest, position: Frozen.of(position), lower: :empty, higher: :empty }
+    :node(node) if node.holds(digest, position) => Node { ..node.value, times: node.times + 1 }
     :node(node) if digest < node.digest => Node {
       ..node.value,
       lower: node.lower.plus(digest, position),

@@ -3,6 +3,7 @@ import json { Json }
 import ./deal { MeadowNumber, deal }
 import ./game { Game, Move }
 import ./herd { Side }
+import ./history { Position }
 import ./planner { Skill }
 import ./words
 
@@ -27,12 +28,27 @@ spec fn position_after(start: Game, moves: [Move]) -> Game? {
   if before.allows(last) { before.at_next_turn(last) } else { none }
 }
 
+// How many rounds began with this position, in a game with these moves.
+spec fn rounds_begun_with(position: Position, start: Game, moves: [Move]) -> Int {
+  is_one = position_after(start, moves) is some(game)
+    and game.turn == :side(:children)
+    and game.places == position.places
+    and game.brakes == position.brakes
+  if moves.is_empty() { return Int(is_one) }
+  Int(is_one) + rounds_begun_with(position, start, moves[..moves.size - 1])
+}
+
 // Stops at the first move that isn't allowed.
 pub fn Record.replay(self) -> Replay {
   spec played = result.reports.size
   claim played <= @moves.size
     and position_after(deal(@setup.meadow), @moves[..played]) == result.game
   claim if played < @moves.size { not result.game.allows(@moves[played]) }
+
+  // Whether it's drawn depends on these moves alone, so one that was undone doesn't count.
+  claim result.game.is_drawn() == any position: Position {
+    rounds_begun_with(position, deal(@setup.meadow), @moves[..played]) >= 3
+  }
 
   // Undo and the list of moves tell whose a move was by its place in the record.
   claim result.game.is_over() or result.game.mover() == side_of_move(played)
@@ -41,6 +57,9 @@ pub fn Record.replay(self) -> Replay {
   spec start = game
   for at, move in @moves {
     invariant reports.size == at and position_after(start, @moves[..at]) == game
+    invariant every position: Position {
+      game.history.times(position) == rounds_begun_with(position, start, @moves[..at])
+    }
 
     if not game.allows(move) { break }
     reports.push(words.report(game, move))

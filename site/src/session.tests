@@ -2,7 +2,8 @@ import json
 import random
 import test_tabs { BrowserTab, TabStorageArea, css, open_blank_tab, open_tab, wait }
 import ./driver {
-  latest_moves, let_it_play, open_after, open_for_two, position, result_lines, seen_twice, start_game, status, take_turns, whole_game,
+  latest_moves, let_it_play, open_after, open_for_two, position, result_lines, seen_twice,
+  start_game, status, take_turns, whole_game,
 }
 import ./carousel { Ring }
 import ./planner { Skill }
@@ -346,7 +347,12 @@ test "Undo or a reload while the drawing move is shown agrees with watching it" 
 test "the page stops at a draw from either side, and Undo gives the person their move again" {
   person = each(Side.all)
   last = standoff.size - 2 + Int(person)
-  tab = open_after(standoff[..last], Setup { meadow: 1366, page_side: person.other(), skill: :lively })
+  tab = open_after(standoff[..last], Setup {
+    meadow: 1366,
+    page_side: person.other(),
+    skill: :lively,
+  })
+
   click_move(tab, standoff[last])
   let_it_play(tab)
   expect_draw(tab, "2 gates to 2, in 25 rounds.")
