@@ -115,16 +115,28 @@ pub fn Game.winner(self) -> Side? {
     any gate: Gate { @is_open(gate) }
   }
 
-  proof five_get_home_at_most(self)
+  proof five_get_home_at_most(@places)
   Side.all.first_where(side => @score(side) >= horses_to_win)
 }
 
-proof fn five_get_home_at_most(game: Game) {
-  claim game.horses_home(:children) + game.horses_home(:parents) <= 5
+// This takes just the places, since a Game's claims about its history slow the proof down.
+proof fn five_get_home_at_most(places: Places) {
+  require every a in 0..8 {
+    every b in 0..a { places[a] is :grazing(_) or places[a] != places[b] }
+  }
 
-  prove every gate: Gate { game.places.count(place => place == :home(gate)) <= 1 }
-  prove game.horses_home(:children) + game.horses_home(:parents)
-    == Gate.all.sum(gate => game.places.count(place => place == :home(gate)))
+  claim places.count(place => place is :home(_)) <= 5
+
+  prove every gate: Gate { places.count(place => place == :home(gate)) <= 1 }
+
+  each_is_at_one_gate(places)
+}
+
+proof fn each_is_at_one_gate(places: [Place]) {
+  claim places.count(place => place is :home(_))
+    == Gate.all.sum(gate => places.count(place => place == :home(gate)))
+
+  if places.size > 0 { each_is_at_one_gate(places[..places.size - 1]) }
 }
 
 pub fn Game.is_drawn(self) -> Bool {
