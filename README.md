@@ -49,11 +49,16 @@ The brief left these open, and they're decided as follows.
 
 - No stall holds two horses, and nor does any gate.
 - The children begin, with every horse riding. Then the parents move, and then the rings turn, unless somebody has won.
-- A side may shift its own horse to a free stall, bolt one that has a preview, or use a brake that isn't cooling, and do nothing else. A move that's refused changes nothing, and whoever has to move can.
+- Until the game is won or drawn, a side may shift its own horse to a free stall, bolt one that has a preview, or use a brake that isn't cooling, and do nothing else. A move that's refused changes nothing, and whoever has to move can.
 - A shift puts its horse in the stall beside it, and a turn moves no horse but the one that it names.
 - A brake holds the ring that it names, and no other move touches a brake. It then cools for just one round.
 - When the rings turn, each horse on an unbraked ring advances by that ring's whole number of stalls, and each on a braked ring stays put.
 - A side has won just when three of its horses are home. It gets there by its own bolt, and nobody moves after that. The sides can't both have three, and the gates can't run out before one does.
+
+*Draws*
+
+- A new game has counted just its first position. Each turn of the rings counts the position that the next round begins with, and a move counts nothing.
+- A game is drawn just when a position has come up three times. It's never both won and drawn, and after a draw nobody moves and the rings stand still.
 
 *Bolts*
 
@@ -70,21 +75,21 @@ The brief left these open, and they're decided as follows.
 
 *Undo, reloads and the planner*
 
-- A replay gives the position that the recorded moves lead to by the rules above, and stops only at a move that isn't allowed. Undo's record drops a person's latest move and the page's answer, and no more.
+- A replay gives the position that the recorded moves lead to by the rules above, and stops only at a move that isn't allowed. It's drawn just when three of the rounds in that replay began with the same position. Undo's record drops a person's latest move and the page's answer, and no more.
 - The list of legal moves has every move that's allowed, and no other. The planner always has a move when it's someone's turn, and the rules allow it.
 
 **Only tested:**
 
-- That the live game stands where a replay of its record would, after Undo or a reload too. It takes the same two steps, but the animation decides when. A `tested claim` in session.stet compares the two in every page test, though not in the middle of a glide, and one test interrupts moves with Undo and reloads.
+- That the live game stands where a replay of its record would, and has counted the same positions, after Undo or a reload too. It takes the same two steps, but the animation decides when. A `tested claim` in session.stet compares the two in every page test, though not in the middle of a glide, and one test interrupts moves with Undo and reloads.
 - That dealing ends, and gives each number the meadow that it always has. All 9999 are run.
 - What the claims share with the code: the distances, each ring's strides, where a gate's pen is, and the one-line lookups of a horse's place, a ring's brake and rate, and a gate's point.
 - Which of two horses gets a seat that both are due back at.
-- How well the page plays, and that it looks ahead by the rules. Any legal move would satisfy its claims. It takes a win, shifts toward a mark, and brakes or blocks to stop a loss. Its pruning is compared with a plain search, and Lively beats Sleepy in most games from either side.
+- How well the page plays, and that it looks ahead by the rules. Any legal move would satisfy its claims. It takes a win, shifts toward a mark, and brakes or blocks to stop a loss. It takes a draw when it's behind or would lose, and not when it's well ahead or can win. Its pruning is compared with a plain search, and Lively beats Sleepy in most games from either side.
 - The forecasts, such as "Moon in 2", and the warnings, which are compared with playing on.
 - That each tab keeps its own game. Three tabs are compared with a model.
-- All that the page draws and says, its animation, its keys, its buttons, saving, and the fit on a phone. The sound is run in a test, but nobody has listened to it.
+- All that the page draws and says, its animation, its keys, its buttons, saving, and the fit on a phone. The sound is run in a test, but nobody has listened to it, and no test checks that a draw has no fanfare.
 
-Nothing says that a game ends, since it needn't. A test plays the circle on meadow 1366.
+A game has to end, since there are only so many positions, but no claim says so. A test has Lively play itself to a draw on meadow 1366.
 
 ## The code
 
@@ -92,7 +97,7 @@ It's all in site/src.
 
 | Part | Files |
 |-|-|
-| The rules | carousel, geometry, meadow, gallop, herd, game and deal |
+| The rules | carousel, geometry, meadow, gallop, herd, history, game and deal |
 | The page's play | timetable has the rings' repeating alignments, and planner searches by them |
 | Positions, words and tunes, as plain functions | pose, motion, words and tunes |
 | The game in progress | record, session, keys and organ |
