@@ -41,6 +41,28 @@ The brief left these open, and they're decided as follows.
 - There's no limit on the rounds.
 - The meadows are numbered from 1 to 9999, and a first visit gets meadow 1.
 
+## Puzzles
+
+"Puzzles" opens a book of 18, in three chapters of six, easiest first. Any can be picked. Each is a position that legal play reaches on a numbered meadow, with your side to move, and a goal of one to three of your moves. Exactly one first move solves it against every defense.
+
+| Puzzles | Goal | It's solved | It fails |
+|-|-|-|-|
+| 1 to 6 | Get a horse home | as soon as another of yours goes through a gate | when your moves run out, or the page wins |
+| 7 to 12 | Keep the other side out | once the page has answered your last move, or if you win | as soon as a rival goes through |
+| 13 to 18 | Win | when you win | when your moves run out, or the page wins |
+
+The first and last kinds can't be forced in fewer moves.
+
+- **The game's rules apply, without draws.** The goal and the moves left always show, and the tip doesn't. Nobody moves after the result, and the rings don't turn.
+- **The page defends perfectly,** whatever skill was chosen. If an answer spoils the puzzle, it plays one, and otherwise it holds out as long as it can.
+- **Hint** gives a move that still solves the puzzle against every defense, or says that it can't be done. **Undo** works as in a game, but never goes back past the puzzle's start.
+- **Solving earns a gold star,** or a silver one if that try used Hint or Undo. "Try again", or picking a puzzle, begins a new try. Each puzzle keeps its best star, and none is ever lost or lowered. Stars outlast the tab, and all tabs share them.
+- **Your game waits.** Nothing done in a puzzle changes a saved game, and "Back to my game" returns to this tab's as it was. Starting a new game also leaves the puzzle. A reload keeps the puzzle, its moves and whether the try had help. A new tab never opens on a puzzle.
+
+## On a phone
+
+At 390 by 800, in games and puzzles alike, the board, every move, Undo and Hint show without scrolling. A result leaves the carousel in view, and the board's "+1" and "Bolt" are big enough to read.
+
 ## The rules that it keeps
 
 **Proved,** for calls that return. That the code doesn't panic is only tested.
