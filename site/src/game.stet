@@ -29,6 +29,9 @@ pub type Game {
   pub readonly turn: Turn = :side(:children),
   pub readonly round: Int = 1,
 
+  // A puzzle has no draws, so it counts no positions.
+  pub readonly has_draws: Bool = true,
+
   // The position that each round began with, up to this one.
   pub readonly history: History,
 
@@ -42,9 +45,10 @@ pub type Game {
   // A round has only two moves, so one of the three brakes is always ready.
   claim brakes_that_are(:held, @brakes) <= moves_before(@turn)
   claim brakes_that_are(:cooling, @brakes) <= 2
-  claim if @turn == :side(:children) {
+  claim if @has_draws and @turn == :side(:children) {
     @times_seen == @history.times(Position { places: @places, brakes: @brakes })
   }
+  claim @has_draws or @times_seen == 1
   // Play never goes on past a third time, and nobody has won by then.
   claim every position: Position { @history.times(position) < 3 or @times_seen >= 3 }
   claim if @times_seen >= 3 {
@@ -55,12 +59,13 @@ spec fn brakes_that_are(state: Brake, brakes: [Brake; 3]) -> Int {
   Int(brakes[0] == state) + Int(brakes[1] == state) + Int(brakes[2] == state)
 }
 
-spec fn moves_before(turn: Turn) -> Int {
+fn moves_before(turn: Turn) -> Int {
   if turn is :side(side) { Int(side) } else { 2 }
 }
 
 pub spec fn Game.is_at_first_turn(self) -> Bool {
   @round == 1
+    and @has_draws
     and @turn == :side(:children)
     and every brake in @brakes { brake == :off }
     and every position: Position { @history.times(position) == Int(position == @position()) }
@@ -75,6 +80,15 @@ pub fn Game.start(meadow: Meadow, places: Places) -> Game? {
   brakes: [Brake; 3] = [:off, :off, :off]
   Game { meadow, places, brakes, history: History(Position { places, brakes }) }
 }
+
+pub fn Game.without_draws(self) -> Game {
+  require not @is_drawn()
+
+  Game { ..self, has_draws: false, times_seen: 1 }
+}
+
+// This counts the moves of both sides.
+pub fn Game.moves_made(self) -> Int { 2 * (@round - 1) + moves_before(@turn) }
 
 pub fn Game.position(self) -> Position { Position { places: @places, brakes: @brakes } }
 pub fn Game.place(self, horse: Horse) -> Place { @places[Int(horse)] }
@@ -257,7 +271,7 @@ pub fn Game.allows(self, move: Move) -> Bool {
 pub fn Game.play(edit self, move: Move) -> Bool {
   claim result == (old self).allows(move)
   claim if not result { identical(self, old self) }
-  claim @meadow == old @meadow
+  claim @meadow == old @meadow and @has_draws == old @has_draws
 
   // The children move, then the parents, and then the rings are to turn.
   claim if result {
@@ -390,11 +404,12 @@ pub fn Game.turn_rings(edit self) {
 
   // The position that the next round begins with has come up once more, and no other has.
   claim every position: Position {
-    @history.times(position) == (old @history).times(position) + Int(position == @position())
+    @history.times(position)
+      == (old @history).times(position) + Int(@has_draws and position == @position())
   }
 
   claim @turn == :side(:children) and @round == old @round + 1
-  claim @meadow == old @meadow
+  claim @meadow == old @meadow and @has_draws == old @has_draws
 
   @places = @places_next_round()
   for edit brake in @brakes {
@@ -403,6 +418,7 @@ pub fn Game.turn_rings(edit self) {
 
   @turn = :side(:children)
   @round += 1
+  if not @has_draws { return }
   position = Position { places: @places, brakes: @brakes }
   @history.add(position)
   @times_seen = @history.times(position)
@@ -460,7 +476,7 @@ fn with_grazers_back(before: Places) -> Places {
 // The game after a move, and after the rings have turned if that move ends the round.
 pub fn Game.at_next_turn(self, move: Move) -> Game {
   claim result == by_the_rules(self, move)
-  claim result.meadow == @meadow
+  claim result.meadow == @meadow and result.has_draws == @has_draws
 
   // That move has won, or it's the other side's turn, or the round has ended in a draw.
   claim @mover() is some(side)

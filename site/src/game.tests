@@ -152,3 +152,13 @@ test "the position of round 1 counts" {
 
   expect game.is_drawn()
 }
+
+test "a game without draws goes on past a third time, and tells of no second" {
+  var game = game_after(1, braking_for(25)).without_draws()
+  for move in braking_for(60)[50..] {
+    expect game.times_seen == 1 and not game.is_over()
+    game = game.at_next_turn(move)
+  }
+
+  expect game.moves_made() == 120
+}

@@ -1,17 +1,5 @@
 import ./deal { deal }
-import ./herd { Place }
-import ./samples { braking_for, game_after, game_with, inner, middle, outer, standoff }
-
-// Only the Sun gate is left, and whoever gets it wins.
-fn last_gate(listed: [(Horse, Place)]) -> Game {
-  home: List<(Horse, Place)> = [
-    (:toffee, :home(:heart)),
-    (:comet, :home(:moon)),
-    (:major, :home(:clover)),
-    (:velvet, :home(:star)),
-  ]
-  game_with(home + listed)
-}
+import ./samples { braking_for, game_after, game_with, inner, last_gate, middle, outer, standoff }
 
 test "it takes a win" {
   game = last_gate([(:dot, :riding(outer(0)))])

@@ -32,6 +32,17 @@ pub fn game_with(listed: [(Horse, Place)]) -> Game {
   Game.start(square_meadow, places) else panic("two horses share a place")
 }
 
+// Only the Sun gate is left, and whoever gets it wins.
+pub fn last_gate(listed: [(Horse, Place)]) -> Game {
+  home: List<(Horse, Place)> = [
+    (:toffee, :home(:heart)),
+    (:comet, :home(:moon)),
+    (:major, :home(:clover)),
+    (:velvet, :home(:star)),
+  ]
+  game_with(home + listed)
+}
+
 pub fn game_after(number: MeadowNumber, moves: [Move]) -> Game {
   var game = deal(number)
   for move in moves { game = game.at_next_turn(move) }

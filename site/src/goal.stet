@@ -1,0 +1,58 @@
+// What a puzzle asks for, and when that has been done or can no longer be.
+import ./game { Game, Move }
+import ./herd { Side }
+
+pub type Aim = get_home | keep_out | win
+pub type MoveCount = Int where 1 <= it <= 3
+pub type Verdict = solved | failed
+
+// `moves` counts only those of `side`. The last three fields are as they stood at the start.
+pub data Goal {
+  aim: Aim,
+  moves: MoveCount,
+  side: Side,
+  moves_made: Int,
+  own_score: Int,
+  rival_score: Int,
+}
+
+// The goal is for whoever has to move at the start.
+pub fn Goal.new(aim: Aim, moves: MoveCount, start: Game) -> Goal {
+  side = start.mover() else panic("a puzzle has to start at someone's turn")
+  Goal {
+    aim,
+    moves,
+    side,
+    moves_made: start.moves_made(),
+    own_score: start.score(side),
+    rival_score: start.score(side.other()),
+  }
+}
+
+fn Goal.turns_taken(self, game: Game) -> Int { game.moves_made() - @moves_made }
+
+pub fn Goal.moves_left(self, game: Game) -> Int { @moves - @turns_taken(game).ceil_div(2) }
+
+// This counts the page's turns too. It answers the last move only if it has to be kept out.
+pub fn Goal.turns_left(self, game: Game) -> Int {
+  answers = if @aim == :keep_out { @moves } else { @moves - 1 }
+  @moves + answers - @turns_taken(game)
+}
+
+// Returns none while the puzzle goes on.
+pub fn Goal.verdict(self, game: Game) -> Verdict? {
+  if @aim == :get_home and game.score(@side) > @own_score { return :solved }
+  if @aim == :keep_out and game.score(@side.other()) > @rival_score { return :failed }
+  if game.winner() is some(winner) {
+    return if winner == @side { :solved } else { :failed }
+  }
+
+  if @turns_left(game) > 0 { return none }
+  if @aim == :keep_out { :solved } else { :failed }
+}
+
+// This is as in a game, except that the rings don't turn after the result.
+pub fn Goal.at_next_turn(self, game: Game, move: Move) -> Game {
+  moved = game.after_move(move)
+  if @verdict(moved) is none { moved.after_rings() } else { moved }
+}
