@@ -42,7 +42,7 @@ pub fn choose_move(game: Game, skill: Skill) -> Move? {
 
 // Among moves that are equally good, the page then makes the one that looks the most sensible. A
 // search also prunes more if it meets the strong moves early.
-fn likeliest_moves_first(game: Game) -> List<Move> {
+pub fn likeliest_moves_first(game: Game) -> List<Move> {
   ranked = game.legal_moves().map(move => (reluctance(game, move), move))
   ranked.sorted_by(((rank, _)) => rank).map(((_, move)) => move)
 }
