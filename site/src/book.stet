@@ -1,8 +1,8 @@
 // The puzzles. Stars and tries are saved by a puzzle's number, so each has to keep its place.
 import ./deal { MeadowNumber }
-import ./game { Move }
+import ./game { Game, Move }
 import ./goal { Aim, Goal, MoveCount }
-import ./record { Record, Replay, Setup }
+import ./record { Record, Setup }
 
 pub const puzzle_count = 18
 pub type PuzzleNumber = Int where 1 <= it <= puzzle_count
@@ -19,12 +19,11 @@ pub data Puzzle {
 
 pub fn puzzle_at(number: PuzzleNumber) -> Puzzle { puzzles[number - 1] }
 
-pub fn Puzzle.start(self) -> Replay {
-  replay = Record { setup: Setup { meadow: @meadow }, moves: @opening }.replay()
-  Replay { ..replay, game: replay.game.without_draws() }
+pub fn Puzzle.start(self) -> Game {
+  Record { setup: Setup { meadow: @meadow }, moves: @opening }.replay().game.without_draws()
 }
 
-pub fn Puzzle.goal(self) -> Goal { Goal(@aim, @moves, @start().game) }
+pub fn Puzzle.goal(self) -> Goal { Goal(@aim, @moves, @start()) }
 
 const puzzles: [Puzzle; puzzle_count] = [
   Puzzle {

@@ -1,4 +1,3 @@
-import ./game { Game }
 import ./solver { best_defense, solving_move }
 import ./words
 
@@ -18,7 +17,7 @@ fn works(aim: Aim, game: Game, move: Move, left: Int) -> Bool {
 }
 
 fn solutions(puzzle: Puzzle, moves: Int) -> List<Move> {
-  start = puzzle.start().game
+  start = puzzle.start()
   start.legal_moves().filter(move => works(puzzle.aim, start, move, moves))
 }
 
@@ -35,7 +34,7 @@ test "legal play reaches each puzzle, just one first move solves it, and no fewe
   set_time_limit(120s)
   number = each(1..=18)
   puzzle = puzzle_at(number)
-  expect puzzle.start().reports.size == puzzle.opening.size
+  expect puzzle.start().moves_made() == puzzle.opening.size
   expect solutions(puzzle, puzzle.moves) == [first_moves[number - 1]]
   if puzzle.aim != :keep_out and puzzle.moves > 1 {
     expect solutions(puzzle, puzzle.moves - 1) == []
@@ -54,7 +53,7 @@ fn hints_solve(goal: Goal, game: Game) -> Bool {
 test "following the hints solves each puzzle against every defense" {
   set_time_limit(120s)
   puzzle = puzzle_at(each(1..=18))
-  expect hints_solve(puzzle.goal(), puzzle.start().game)
+  expect hints_solve(puzzle.goal(), puzzle.start())
 }
 
 test "each chapter has one aim, both sides and three meadows or more, with the shortest first" {
@@ -73,7 +72,7 @@ test "each puzzle has its own title, and a lesson of one sentence" {
 }
 
 fn after(number: PuzzleNumber, moves: [Move]) -> Game {
-  var game = puzzle_at(number).start().game
+  var game = puzzle_at(number).start()
   for move in moves { game = game.at_next_turn(move) }
   game
 }
