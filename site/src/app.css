@@ -57,10 +57,10 @@ footer {
   display: flex;
   flex-wrap: wrap;
   justify-content: center;
-  gap: 2px;
+  margin-inline: -20px;
   padding-block: 8px;
 }
-footer button { gap: 5px; padding-inline: 8px; border: 0; background: none; box-shadow: none; color: var(--paper) }
+footer button { gap: 5px; padding-inline: 7px; border: 0; background: none; box-shadow: none; color: var(--paper) }
 footer button:enabled:hover { background: #fff2 }
 footer p { flex-basis: 100%; margin: 0; color: #9fadc4; font-size: 0.8rem; text-align: center }
 
@@ -75,4 +75,5 @@ footer p { flex-basis: 100%; margin: 0; color: #9fadc4; font-size: 0.8rem; text-
   h1 { font-size: 1.7rem }
   .booth { gap: 8px; margin-inline: 8px; padding: 32px 10px 10px }
   .prompt { font-size: 1.15rem }
+  footer { margin-inline: 0 }
 }

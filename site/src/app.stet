@@ -1,11 +1,13 @@
 import icons { Icon }
 import ./board { Board }
+import ./book { puzzle_at }
 import ./controls { Controls }
-import ./finale { Finale }
+import ./finale { Finale, PuzzleFinale }
 import ./help { Help }
 import ./keys
 import ./new_game { NewGame }
 import ./organ
+import ./puzzles { Book, PuzzleHeading }
 import ./scoreboard { LatestMoves, Scoreboard }
 import ./session
 import ./words
@@ -13,15 +15,24 @@ import ./words
 view Page() {
   var is_setting_up = false
   var shows_help = false
+  var shows_book = false
 
   <main class="light" on.keydown={keys.press(event)}>
     <header>
-      <h1>"Bolt " <i>"from the"</i> " Carousel"</h1>
-      <p>"The first to get three horses through the gates wins."</p>
+      if session.puzzle is some(number) and session.goal is some(goal) {
+        <PuzzleHeading number={number} goal={goal}/>
+      } else {
+        <h1>"Bolt " <i>"from the"</i> " Carousel"</h1>
+        <p>"The first to get three horses through the gates wins."</p>
+      }
     </header>
     <div class="stage">
       <Board/>
-      if session.game.is_over() { <Finale/> }
+      if session.puzzle is some(number) and session.verdict is some(verdict) {
+        <PuzzleFinale number={number} verdict={verdict}/>
+      } else if session.is_over {
+        <Finale/>
+      }
     </div>
     <div class="booth">
       if session.game.times_seen == 2 and not session.game.is_over() {
@@ -41,6 +52,7 @@ view Page() {
       <button disabled={session.playable_side is none} on.click={session.suggest()}>
         <Icon name={icons.lightbulb}/>"Hint"
       </button>
+      <button on.click={@shows_book = true}><Icon name={icons.puzzle}/>"Puzzles"</button>
       <button on.click={@is_setting_up = true}><Icon name={icons.ticket}/>"New game"</button>
       <button on.click={@shows_help = true}><Icon name={icons.book_open}/>"Rules"</button>
       <button aria-label="Sound" aria-pressed={organ.is_on} on.click={organ.toggle()}>
@@ -49,6 +61,15 @@ view Page() {
       <p class="setup">{setup_words()}</p>
     </footer>
     if @shows_help { <Help on.close={@shows_help = false}/> }
+    if @shows_book {
+      <Book
+        on.pick={
+          session.start_puzzle(value)
+          @shows_book = false
+        }
+        on.close={@shows_book = false}
+      />
+    }
     if @is_setting_up {
       <NewGame
         current={session.setup}
@@ -64,14 +85,20 @@ view Page() {
 
 fn prompt() -> Text {
   if session.hint is some(move) { return words.advice(move) }
+  if session.is_hopeless { return "It can't be done from here. Try Undo." }
+  if session.verdict is some(verdict) { return words.outcome(verdict) }
   if session.game.winner() is some(side) { return "The {side.name} win!" }
   if session.game.is_drawn() { return "It's a draw!" }
   if session.playable_side is some(side) { return "Your move, {side.name}." }
   side = session.game.mover() else return "The rings turn…"
-  if side == session.setup.page_side { "The {side.name} take their turn…" } else { "One moment…" }
+  if side == session.page_side { "The {side.name} take their turn…" } else { "One moment…" }
 }
 
 fn setup_words() -> Text {
+  if session.puzzle is some(number) {
+    return "Puzzle {number}, on meadow {puzzle_at(number).meadow}"
+  }
+
   setup = session.setup
   if setup.page_side is none { return "Meadow {setup.meadow}, for two players" }
   "Meadow {setup.meadow}, against a {setup.skill.name} page"

@@ -19,8 +19,13 @@ pub view Controls() {
       } else {
         <p>
           if session.playable_side is some(side) {
-            {words.tip(session.game, side)}
-          } else if not session.game.is_over() {
+            // The tip knows nothing of a puzzle's goal, so it could mislead.
+            if session.goal is none {
+              {words.tip(session.game, side)}
+            } else {
+              "Pick a horse to see what it can do."
+            }
+          } else if not session.is_over {
             "Hold on tight!"
           } else {
             "That was the last gallop."

@@ -47,6 +47,15 @@ pub fn open_after(moves: [Move], setup: Setup = Setup { page_side: none }) -> Br
   tab
 }
 
+pub fn click_move(tab: BrowserTab, move: Move) {
+  if move.horse() is some(horse) { tab.click(horse.title) }
+  tab.click(match move {
+    :shift(_, way) => "Shift {way.name}"
+    :brake(ring) => "Brake the {ring.name} ring"
+    :bolt(_) => "Bolt"
+  })
+}
+
 // Waits for everything to stop moving.
 pub fn let_it_play(tab: BrowserTab) {
   tab.set_frame_rate(5)
@@ -75,3 +84,21 @@ pub const whole_game: List<Text> = [
   "Velvet: Bolt",
   "Dot: Bolt",
 ]
+
+pub fn pick_puzzle(tab: BrowserTab, number: Int) {
+  tab.click("Puzzles")
+  tab.click(css(".book button[aria-label^='{number}. ']"))
+}
+
+pub fn open_puzzle(number: Int) -> BrowserTab {
+  tab = open_tab("/")
+  pick_puzzle(tab, number)
+  tab
+}
+
+pub fn solve_puzzle_3(tab: BrowserTab) {
+  take_turns(tab, ["Toffee: Shift outward"])
+  was_braked = latest_moves(tab).last() == "The parents braked the middle ring."
+  take_turns(tab, [if was_braked { "Toffee: Bolt" } else { "Comet: Bolt" }])
+  expect status(tab) == "Solved!"
+}

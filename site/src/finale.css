@@ -14,6 +14,8 @@
   color: var(--ink);
   text-align: center;
 }
+.solved { --side: #17642c }
+.failed { --side: var(--faded-ink) }
 h2 { margin: 0; color: var(--side); font: 700 clamp(1.4rem, 4vmin, 2rem)/1.1 var(--font-heading) }
 p { margin: 0 0 4px; font-size: 0.9rem }
 

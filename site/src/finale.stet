@@ -1,4 +1,6 @@
-// What shows over the carousel when a game is won or drawn.
+// What shows when a game is won or drawn, or a puzzle is over.
+import ./book { PuzzleNumber, puzzle_at }
+import ./goal { Verdict }
 import ./meadow { Gate }
 import ./new_game { random_meadow }
 import ./record { Setup }
@@ -27,6 +29,30 @@ pub view Finale() {
       "Another meadow"
     </button>
     <button on.click={session.start(session.setup)}>"This one again"</button>
+  </section>
+}
+
+pub view PuzzleFinale(number: PuzzleNumber, verdict: Verdict) {
+  live next = PuzzleNumber.of(number + 1)
+  live moves_on = verdict == :solved and @next is not none
+
+  <section class="finale puzzle {verdict.name}" aria-label="Result">
+    <h2>{words.outcome(verdict)}</h2>
+    if verdict == :solved {
+      <p>{puzzle_at(number).lesson}</p>
+    }
+    <button
+      class.primary={not @moves_on}
+      autofocus={not @moves_on}
+      on.click={session.start_puzzle(number)}
+    >
+      "Try again"
+    </button>
+    if @next is some(next) {
+      <button class.primary={@moves_on} autofocus={@moves_on} on.click={session.start_puzzle(next)}>
+        "Next puzzle"
+      </button>
+    }
   </section>
 }
 

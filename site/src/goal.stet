@@ -51,8 +51,11 @@ pub fn Goal.verdict(self, game: Game) -> Verdict? {
   if @aim == :keep_out { :solved } else { :failed }
 }
 
-// This is as in a game, except that the rings don't turn after the result.
+// These two are as in a game, except that the rings don't turn after the result.
 pub fn Goal.at_next_turn(self, game: Game, move: Move) -> Game {
-  moved = game.after_move(move)
-  if @verdict(moved) is none { moved.after_rings() } else { moved }
+  @after_rings(game.after_move(move))
+}
+
+pub fn Goal.after_rings(self, take game: Game) -> Game {
+  if @verdict(game) is none { game.after_rings() } else { game }
 }

@@ -18,7 +18,7 @@ view Score(side: Side) {
 
   <div
     class="score side-{side.name}"
-    class.moving={(session.game.mover() else session.game.winner()) == side}
+    class.moving={(session.mover else session.game.winner()) == side}
   >
     <b>{side.title}</b>
     <svg
@@ -42,6 +42,8 @@ view Score(side: Side) {
 }
 
 pub view LatestMoves() {
+  live first_move = session.goal?.moves_made else 0
+
   <div class="latest">
     if session.reports.is_empty() {
       <p class="no-moves">
@@ -50,7 +52,7 @@ pub view LatestMoves() {
     }
     <ol role="log" aria-label="Latest moves">
       for at in max(session.reports.size - 2, 0)..session.reports.size {
-        <li class="side-{side_of_move(at).name}">{session.reports[at]}</li>
+        <li class="side-{side_of_move(@first_move + at).name}">{session.reports[at]}</li>
       }
     </ol>
   </div>

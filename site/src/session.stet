@@ -1,11 +1,14 @@
-// The game that's being played, and all that can change it.
+// The game or the puzzle that's being played, and all that can change it.
 import storage
+import ./attempt { Attempt }
+import ./book { PuzzleNumber, puzzle_at }
 import ./deal { deal }
 import ./game { Game, Move }
 import ./herd { Horse, Side }
 import ./organ
 import ./planner { choose_move }
 import ./record { Record, Replay, Setup }
+import ./solver { best_defense, solving_move }
 import ./tunes
 import ./words
 
@@ -15,7 +18,19 @@ live own_save = storage.slot("game", Record {}, area: :session, shows_notice: fa
 
 var record = @own_save.found else @latest_save.value
 pub live setup = @record.setup
+
+// While there's an attempt, its puzzle is on the board and `record` waits. Only this tab knows of
+// it.
+live attempt_save = storage.slot<Attempt?>("puzzle", none, area: :session)
+var attempt = @attempt_save.value
+pub live puzzle = @attempt?.puzzle
+pub live goal = @puzzle.map(number => puzzle_at(number).goal())
+
 pub var game = deal(@setup.meadow)
+pub live verdict = @goal?.verdict(@game)
+pub live is_over = @verdict is not none or @game.is_over()
+pub live mover = if @is_over { none } else { @game.mover() }
+pub live page_side = @goal?.side.other() else @setup.page_side
 
 // While something moves, `game` is still as it was, and the picture is this far on to the next.
 pub var upcoming: Game? = none
@@ -24,6 +39,9 @@ pub var progress = 0.0
 pub var chosen: Horse? = none
 pub var hint: Move? = none
 
+// Hint has been asked, and no move solves the puzzle.
+pub var is_hopeless = false
+
 // The move that the pointer or the focus is resting on.
 pub var considered: Move? = none
 
@@ -31,18 +49,25 @@ pub var reports: List<Text> = []
 
 // The live game is where a replay of its record would be, once what's moving has come to rest. A
 // replay is too slow to run at every frame, so this is tried as each glide begins and ends.
-tested claim if @progress == 0.0 {
+tested claim if @progress == 0.0 and @attempt is none {
   @record.replay() == Replay { game: (@upcoming else @game).after_rings(), reports: @reports }
 }
 
+tested claim if @progress == 0.0 and @attempt is some(attempt) and @goal is some(goal) {
+  attempt.replay() == Replay { game: goal.after_rings(@upcoming else @game), reports: @reports }
+}
+
 // The side that a person can move just now.
-pub live playable_side = if play_out.running { none } else { @game.mover() }
+pub live playable_side = if play_out.running { none } else { @mover }
 
 // The side whose horses the controls show.
-pub live seated_side =
-  @setup.page_side?.other() else @game.mover() else @game.winner() else Side.children
+pub live seated_side = @page_side?.other() else @game.mover() else @game.winner() else Side.children
 
-pub live can_undo = @record.taken_back() is not none
+pub live can_undo = if @attempt is some(attempt) {
+  attempt.taken_back() is not none
+} else {
+  @record.taken_back() is not none
+}
 
 pub fn can_play(move: Move) -> Bool { @playable_side is not none and @game.allows(move) }
 
@@ -55,6 +80,7 @@ pub fn is_ready(horse: Horse) -> Bool { can_choose(horse) and @game.can_score(ho
 pub fn let_go() {
   @chosen = none
   @hint = none
+  @is_hopeless = false
   @considered = none
 }
 
@@ -72,7 +98,13 @@ pub fn choose(horse: Horse) {
 
 pub fn suggest() {
   if @playable_side is none { return }
-  @hint = choose_move(@game, :cunning)
+  if edit @attempt is some(attempt) {
+    attempt.had_help = true
+    save()
+  }
+
+  @hint = if @goal is some(goal) { solving_move(goal, @game) } else { choose_move(@game, :cunning) }
+  @is_hopeless = @hint is none
   @chosen = @hint?.horse()
   @considered = @hint
 }
@@ -82,14 +114,18 @@ pub fn play(move: Move) {
 }
 
 fn save() {
-  @own_save.set(@record)
-  @latest_save.set(@record)
+  if @attempt is none {
+    @own_save.set(@record)
+    @latest_save.set(@record)
+  } else {
+    @attempt_save.set(@attempt)
+  }
 }
 
 task resume_saved_game {
   // The game is this tab's from now on, even if another tab saves before anyone moves here.
   @own_save.set(@record)
-  resume(copy @record)
+  if copy @attempt is some(attempt) { resume_attempt(attempt) } else { resume(copy @record) }
 }
 
 pub fn start(new_setup: Setup) {
@@ -97,15 +133,38 @@ pub fn start(new_setup: Setup) {
   save()
 }
 
+pub fn start_puzzle(number: PuzzleNumber) {
+  resume_attempt(Attempt(number))
+  save()
+}
+
+// The game hasn't changed, so it isn't saved as the latest.
+pub fn return_to_game() { resume(copy @record) }
+
 pub fn undo() {
-  earlier = @record.taken_back() else return
-  resume(earlier)
+  if @attempt is some(attempt) {
+    resume_attempt(attempt.taken_back() else return)
+  } else {
+    resume(@record.taken_back() else return)
+  }
+
   save()
 }
 
 fn resume(from: Record) {
+  if @attempt.take() is not none { @attempt_save.set(none) }
   replay = from.replay()
   @record = Record { setup: from.setup, moves: from.moves[..replay.reports.size] }
+  go_on_from(replay)
+}
+
+fn resume_attempt(from: Attempt) {
+  replay = from.replay()
+  @attempt = Attempt { ..from, moves: from.moves[..replay.reports.size] }
+  go_on_from(replay)
+}
+
+fn go_on_from(replay: Replay) {
   @reports = replay.reports
   let_go()
   settle_on(replay.game)
@@ -117,17 +176,21 @@ action play_out(opening: Move?) {
   restart if running
 
   if opening is some(move) { await show_move(move) }
-  while not @game.is_over() {
+  while not @is_over {
     match @game.turn {
       :rings => await show_rings_turning()
-      :side(side) if side == @setup.page_side => {
+      :side(side) if side == @page_side => {
         // An answer that came at once would be easy to miss.
         await sleep(400ms)
-        await show_move(choose_move(@game, @setup.skill) else never)
+        await show_move(pages_move() else never)
       }
       :side(_) => return
     }
   }
+}
+
+fn pages_move() -> Move? {
+  if @goal is some(goal) { best_defense(goal, @game) } else { choose_move(@game, @setup.skill) }
 }
 
 table duration_of(move: Move) -> Duration {
@@ -138,7 +201,7 @@ table duration_of(move: Move) -> Duration {
 
 fn show_move(move: Move) {
   let_go()
-  @record.moves.push(move)
+  if edit @attempt is some(attempt) { attempt.moves.push(move) } else { @record.moves.push(move) }
   save()
   @reports.push(words.report(@game, move))
   organ.play(tunes.tune_of(@game, move))
@@ -151,7 +214,8 @@ fn show_move(move: Move) {
     await glide_to(after, duration_of(move))
   }
 
-  if @game.winner() is not none { organ.play(tunes.fanfare) }
+  is_cheered = if @goal is none { @game.winner() is not none } else { @verdict == :solved }
+  if is_cheered { organ.play(tunes.fanfare) }
 }
 
 fn show_rings_turning() {

@@ -2,8 +2,8 @@ import json
 import random
 import test_tabs { BrowserTab, TabStorageArea, css, open_blank_tab, open_tab, wait }
 import ./driver {
-  latest_moves, let_it_play, open_after, open_for_two, position, result_lines, seen_twice,
-  start_game, status, take_turns, whole_game,
+  click_move, latest_moves, let_it_play, open_after, open_for_two, position, result_lines,
+  seen_twice, start_game, status, take_turns, whole_game,
 }
 import ./carousel { Ring }
 import ./planner { Skill }
@@ -151,15 +151,6 @@ test "a save is cut at a move that isn't allowed, and play goes on from there" {
   tab.reload()
   expect latest_moves(tab)
     == ["The parents braked the inner ring.", "The children braked the outer ring."]
-}
-
-fn click_move(tab: BrowserTab, move: Move) {
-  if move.horse() is some(horse) { tab.click(horse.title) }
-  tab.click(match move {
-    :shift(_, way) => "Shift {way.name}"
-    :brake(ring) => "Brake the {ring.name} ring"
-    :bolt(_) => "Bolt"
-  })
 }
 
 fn expect_to_show(tab: BrowserTab, expected: Game) {

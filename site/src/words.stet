@@ -2,6 +2,7 @@
 import ./carousel { Ring, Way }
 import ./gallop { Ending, gate_from }
 import ./game { Game, Move }
+import ./goal { Goal, Verdict }
 import ./herd { Horse, Side }
 import ./timetable { next_alignment, ride_ahead }
 
@@ -91,6 +92,20 @@ pub fn final_score(game: Game) -> Text {
   first = game.winner() else Side.children
   gates = game.score(first).with_noun("gate", "gates")
   "{gates} to {game.score(first.other())}, in {game.rounds_played()} rounds."
+}
+
+pub fn challenge(goal: Goal) -> Text {
+  moves = goal.moves.with_noun("move", "moves")
+  match goal.aim {
+    :get_home => "Get a horse home in {moves}."
+    :keep_out => "Keep the {goal.side.other().name} out for {moves}."
+    :win => "Win in {moves}."
+  }
+}
+
+pub table outcome(verdict: Verdict) -> Str {
+  :solved => "Solved!"
+  :failed => "Not this time."
 }
 
 pub fn advice(move: Move) -> Text {

@@ -1,0 +1,29 @@
+.book { width: min(42rem, 100vw - 1rem); max-width: none }
+h2 { outline: none }
+section { display: grid; grid-template-columns: repeat(3, minmax(0, 1fr)); gap: 6px }
+h3 { grid-column: 1 / -1; margin: 0; color: var(--primary-text); font-size: 1rem }
+
+.entry {
+  flex-direction: column;
+  align-items: start;
+  gap: 0;
+  height: auto;
+  padding: 5px 8px;
+  border: 1.5px solid var(--edge);
+  background: white;
+  text-align: start;
+  white-space: normal;
+}
+.entry:hover, .entry[aria-current="true"] { border-color: var(--primary) }
+
+.heading, .goal { display: flex; justify-content: space-between; align-items: center; gap: 8px; text-align: start }
+h1 { margin: 0; color: var(--gold); font: 700 1.4rem/1.15 var(--font-heading) }
+.heading button { flex: none; border-color: #9fadc4; background: none; color: var(--paper) }
+.heading button:hover { background: #fff2 }
+.goal { margin: 2px 0 0; color: var(--paper); font-size: 1rem }
+.goal span { flex: none; color: var(--gold) }
+
+@media (max-width: 600px) {
+  .book { padding: 12px }
+  section { grid-template-columns: repeat(2, minmax(0, 1fr)) }
+}
