@@ -1,7 +1,12 @@
-import test_tabs { BrowserTab, css, wait }
+import json
+import random
+import test_tabs { BrowserTab, css, open_blank_tab, open_tab, wait }
+import ./attempt { Attempt }
 import ./driver {
-  latest_moves, let_it_play, open_puzzle, result_lines, shown_tip, status, take_turns,
+  latest_moves, let_it_play, open_after, open_puzzle, pick_puzzle, result_lines, seen_twice,
+  shown_tip, solve_puzzle_3, start_game, status, take_turns,
 }
+import ./samples { braking_for }
 
 with test_tabs
 
@@ -91,4 +96,99 @@ test "following Hint solves every puzzle, and the page holds out to the last mov
 
   expect result_lines(tab) == ["Solved!", puzzle_at(number).lesson]
   expect tab.is_visible("Try again") and tab.is_visible("Next puzzle") == (number < 18)
+}
+
+test "the game waits, with its Undo and its count toward a draw, and a new tab opens on it" {
+  set_time_limit(120s)
+  tab = open_after(braking_for(25))
+  game = tab.screen()
+  pick_puzzle(tab, 3)
+  expect not tab.is_visible(seen_twice)
+  solve_puzzle_3(tab)
+  pick_puzzle(tab, 7)
+  tab.reload()
+  expect tab.is_visible("7. Hold your horses") and open_tab("/").screen() == game
+  tab.click("Back to my game")
+  expect tab.texts(css(".round b")) == ["26"] and tab.is_visible(seen_twice)
+  tab.reload()
+  expect tab.screen() == game
+  tab.click("Undo")
+  expect tab.texts(css(".round b")) == ["25"] and status(tab) == "Your move, parents."
+}
+
+test "an answer that's due in the game doesn't land in a puzzle, and comes once afterward" {
+  set_time_limit(120s)
+  tab = open_puzzle(3)
+  start = tab.screen()
+  tab.click("Back to my game")
+  tab.set_frame_rate(5)
+  for label in ["Dot", "Bolt"] { tab.click(label) }
+  wait(each(0ms, 600ms, 1600ms))
+  expect latest_moves(tab).size == 1
+  pick_puzzle(tab, 3)
+  if each(false, true) { tab.reload() }
+  let_it_play(tab)
+  expect tab.screen() == start
+  tab.click("Back to my game")
+  expect latest_moves(tab) == ["Dot bolted, and stopped at the fence."]
+  let_it_play(tab)
+  expect latest_moves(tab).size == 2 and latest_moves(tab)[0].starts_with("Dot bolted")
+  expect status(tab) == "Your move, children." and tab.texts(css(".round b")) == ["2"]
+}
+
+test "a new game leaves the puzzle, and starts from the game's own choices" {
+  tab = open_tab("/")
+  start_game(tab, ["Children", "Lively"])
+  pick_puzzle(tab, 7)
+  tab.click("Brake the middle ring")
+  start_game(tab, [], meadow: 7)
+  let_it_play(tab)
+  tab.reload()
+  expect tab.is_visible("Meadow 7, against a lively page") and not tab.is_visible("Back to my game")
+  expect status(tab) == "Your move, children." and latest_moves(tab) == []
+}
+
+test "a reload keeps a puzzle's move, and the page still answers it" {
+  tab = open_puzzle(3)
+  tab.click("Brake the inner ring")
+  tab.reload()
+  let_it_play(tab)
+  expect latest_moves(tab)
+    == ["The children braked the inner ring.", "The parents braked the middle ring."]
+}
+
+test "a damaged try gives the game, and one with a move that isn't allowed is cut there" {
+  tab = open_blank_tab()
+  tab.store(:session, "puzzle", each("neigh", `{"puzzle":19,"moves":[],"had_help":false}`))
+  tab.visit("/")
+  expect tab.is_visible("Meadow 1, against a sleepy page")
+  tab.store(:session, "puzzle", json.encode(Attempt { ..Attempt(3), moves: [:bolt(:duke)] }))
+  tab.reload()
+  expect tab.is_visible("3. Two chances") and tab.is_disabled("Undo")
+}
+
+test "nothing that's done in puzzles changes this tab's saved game, or which game is the latest" {
+  set_time_limit(120s)
+  var rng = random.new(each(1..=3))
+  tab = open_after(braking_for(2))
+  game = tab.screen()
+  start_game(open_tab("/"), [], meadow: 7)
+  saves = (tab.stored(:session, "game"), tab.stored(:local, "game"))
+  tab.set_frame_rate(5)
+  pick_puzzle(tab, 16)
+  keys = ["1 b", "2 o", "3 i", "4 o", "a", "s", "d", "h", "u"]
+  for _ in 0..30 {
+    match rng.below(8) {
+      0 => pick_puzzle(tab, rng.below(18) + 1)
+      1 => tab.reload()
+      else => for key in keys[rng.below(keys.size)].split(' ') { tab.press(key) }
+    }
+
+    wait(500ms * rng.below(9))
+    expect (tab.stored(:session, "game"), tab.stored(:local, "game")) == saves
+  }
+
+  take_turns(tab, ["Back to my game"])
+  expect tab.screen() == game
+    and (tab.stored(:session, "game"), tab.stored(:local, "game")) == saves
 }
