@@ -3,6 +3,7 @@ import ./book { PuzzleNumber, puzzle_at }
 import ./goal { Verdict }
 import ./meadow { Gate }
 import ./new_game { random_meadow }
+import ./puzzles { StarBadge }
 import ./record { Setup }
 import ./session
 import ./words
@@ -38,7 +39,8 @@ pub view PuzzleFinale(number: PuzzleNumber, verdict: Verdict) {
 
   <section class="finale puzzle {verdict.name}" aria-label="Result">
     <h2>{words.outcome(verdict)}</h2>
-    if verdict == :solved {
+    if session.star is some(star) {
+      <StarBadge star={star}/>
       <p>{puzzle_at(number).lesson}</p>
     }
     <button

@@ -1,8 +1,11 @@
 // The book to pick a puzzle from, and the heading over the one that's being played.
+import icons { Icon }
 import widgets/dialog
 import ./book { PuzzleNumber, puzzle_at, puzzle_count }
 import ./goal { Aim, Goal }
 import ./session
+import ./stars { Star, best_star, solved_count }
+import ./trophies
 import ./words
 
 table chapter_title(aim: Aim) -> Str {
@@ -13,7 +16,10 @@ table chapter_title(aim: Aim) -> Str {
 
 pub view Book(on.pick: PuzzleNumber, on.close) {
   <dialog.Dialog aria-label="The puzzle book" class="book" on.close={on.close()}>
-    <h2 tabindex="-1" autofocus>"The puzzle book"</h2>
+    <div class="cover">
+      <h2 tabindex="-1" autofocus>"The puzzle book"</h2>
+      <p>"{solved_count(trophies.awards)} of {puzzle_count} solved"</p>
+    </div>
     for aim in Aim.all {
       <section>
         <h3>{chapter_title(aim)}</h3>
@@ -29,14 +35,27 @@ pub view Book(on.pick: PuzzleNumber, on.close) {
 fn numbered_title(number: PuzzleNumber) -> Text { "{number}. {puzzle_at(number).title}" }
 
 view Entry(number: PuzzleNumber, ...button) {
+  live star = best_star(trophies.awards, number)
+
   <button
     class="entry"
     aria-label={numbered_title(number)}
+    aria-description={@star?.title else "No star yet"}
     aria-current={session.puzzle == number}
     ...
   >
     <b>{numbered_title(number)}</b>
+    if @star is some(star) { <StarBadge star={star}/> } else { <small>"No star yet"</small> }
   </button>
+}
+
+// A silver star is only half filled, for someone who can't go by the colors.
+pub view StarBadge(star: Star) {
+  <span class="star {star.name}">
+    <Icon name={icons.star}/>
+    if star == :silver { <Icon name={icons.star_half}/> }
+    <small>{star.title}</small>
+  </span>
 }
 
 pub view PuzzleHeading(number: PuzzleNumber, goal: Goal) {

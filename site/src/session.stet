@@ -9,6 +9,7 @@ import ./organ
 import ./planner { choose_move }
 import ./record { Record, Replay, Setup }
 import ./solver { best_defense, solving_move }
+import ./trophies
 import ./tunes
 import ./words
 
@@ -28,6 +29,7 @@ pub live goal = @puzzle.map(number => puzzle_at(number).goal())
 
 pub var game = deal(@setup.meadow)
 pub live verdict = @goal?.verdict(@game)
+pub live star = if @verdict == :solved { @attempt?.award()?.star } else { none }
 pub live is_over = @verdict is not none or @game.is_over()
 pub live mover = if @is_over { none } else { @game.mover() }
 pub live page_side = @goal?.side.other() else @setup.page_side
@@ -114,18 +116,26 @@ pub fn play(move: Move) {
 }
 
 fn save() {
-  if @attempt is none {
+  if @attempt is some(attempt) {
+    @attempt_save.set(attempt)
+    trophies.reward(attempt)
+  } else {
     @own_save.set(@record)
     @latest_save.set(@record)
-  } else {
-    @attempt_save.set(@attempt)
   }
 }
 
 task resume_saved_game {
   // The game is this tab's from now on, even if another tab saves before anyone moves here.
   @own_save.set(@record)
-  if copy @attempt is some(attempt) { resume_attempt(attempt) } else { resume(copy @record) }
+  if copy @attempt is some(attempt) {
+    resume_attempt(attempt)
+
+    // A star takes a moment to reach the disk, and the reload may have come first.
+    trophies.reward(attempt)
+  } else {
+    resume(copy @record)
+  }
 }
 
 pub fn start(new_setup: Setup) {

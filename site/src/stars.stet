@@ -16,3 +16,5 @@ pub fn Award.storage_key(self) -> Text { "{@puzzle}-{@star.name}" }
 pub fn best_star(awards: [Award], puzzle: PuzzleNumber) -> Star? {
   Star.all.last_where(star => awards.has(Award { puzzle, star }))
 }
+
+pub fn solved_count(awards: [Award]) -> Int { Set.of(awards.map(award => award.puzzle)).size }
