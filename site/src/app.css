@@ -68,12 +68,30 @@ footer p { flex-basis: 100%; margin: 0; color: #9fadc4; font-size: 0.8rem; text-
 @media (max-width: 860px) {
   main {
     grid-template: "header" auto "stage" auto "booth" auto "footer" auto / minmax(0, clamp(390px, 100dvh - 420px, 720px));
+    position: relative;
     align-content: start;
     padding: 0 0 12px;
   }
-  header { padding-bottom: 0 }
+  header { padding: 8px 8px 0 }
   h1 { font-size: 1.7rem }
   .booth { gap: 8px; margin-inline: 8px; padding: 32px 10px 10px }
   .prompt { font-size: 1.15rem }
   footer { margin-inline: 0 }
+
+  /* The meadow is round, so these buttons fit in the board's corners. */
+  footer .corner {
+    position: absolute;
+    grid-area: stage;
+    flex-direction: column;
+    gap: 2px;
+    width: 54px;
+    height: 46px;
+    padding: 0;
+    background: #fff2;
+    font-size: 0.8rem;
+    line-height: 1;
+  }
+  .undo { inset: auto auto 4px 8px }
+  .hint { inset: auto 8px 4px auto }
+  .puzzles { inset: 4px 8px auto auto }
 }

@@ -26,14 +26,12 @@ view Page() {
         <p>"The first to get three horses through the gates wins."</p>
       }
     </header>
-    <div class="stage">
-      <Board/>
-      if session.puzzle is some(number) and session.verdict is some(verdict) {
-        <PuzzleFinale number={number} verdict={verdict}/>
-      } else if session.is_over {
-        <Finale/>
-      }
-    </div>
+    <div class="stage"><Board/></div>
+    if session.puzzle is some(number) and session.verdict is some(verdict) {
+      <PuzzleFinale number={number} verdict={verdict}/>
+    } else if session.is_over {
+      <Finale/>
+    }
     <div class="booth">
       if session.game.times_seen == 2 and not session.game.is_over() {
         <p class="repeat" role="alert">
@@ -46,13 +44,19 @@ view Page() {
       <LatestMoves/>
     </div>
     <footer>
-      <button disabled={not session.can_undo} on.click={session.undo()}>
+      <button class="corner undo" disabled={not session.can_undo} on.click={session.undo()}>
         <Icon name={icons.undo_2}/>"Undo"
       </button>
-      <button disabled={session.playable_side is none} on.click={session.suggest()}>
+      <button
+        class="corner hint"
+        disabled={session.playable_side is none}
+        on.click={session.suggest()}
+      >
         <Icon name={icons.lightbulb}/>"Hint"
       </button>
-      <button on.click={@shows_book = true}><Icon name={icons.puzzle}/>"Puzzles"</button>
+      <button class="corner puzzles" on.click={@shows_book = true}>
+        <Icon name={icons.puzzle}/>"Puzzles"
+      </button>
       <button on.click={@is_setting_up = true}><Icon name={icons.ticket}/>"New game"</button>
       <button on.click={@shows_help = true}><Icon name={icons.book_open}/>"Rules"</button>
       <button aria-label="Sound" aria-pressed={organ.is_on} on.click={organ.toggle()}>

@@ -1,25 +1,40 @@
+/* A result covers the buttons for a turn, which are no use by then, so the board stays in view. */
 .finale {
-  position: absolute;
-  top: 50%;
-  left: 50%;
-  translate: -50% -50%;
-  display: grid;
+  grid-area: booth;
+  z-index: 1;
+  display: flex;
+  flex-wrap: wrap;
+  align-content: center;
   gap: 8px;
-  width: clamp(210px, 40%, 300px);
+  margin: 74px 14px 56px;
   padding: clamp(12px, 3%, 24px);
   border: 6px double var(--side);
   border-radius: 20px;
   background: var(--paper);
-  box-shadow: 0 12px 50px #000a;
   color: var(--ink);
   text-align: center;
 }
+.finale > * { flex: 1 1 100% }
+.finale > button { flex-basis: auto }
+.prize { font-size: 1.4rem }
 .solved { --side: #17642c }
 .failed { --side: var(--faded-ink) }
 h2 { margin: 0; color: var(--side); font: 700 clamp(1.4rem, 4vmin, 2rem)/1.1 var(--font-heading) }
 p { margin: 0 0 4px; font-size: 0.9rem }
 
-.confetti { position: absolute; inset: 0; overflow: hidden; pointer-events: none }
+@media (width > 860px) {
+  .finale { margin: 112px 10px 60px }
+  .of-game {
+    grid-area: stage;
+    place-self: center;
+    display: grid;
+    width: clamp(210px, 40%, 300px);
+    margin: 0;
+    box-shadow: 0 12px 50px #000a;
+  }
+}
+
+.confetti { grid-area: stage; align-self: center; position: relative; width: 100%; aspect-ratio: 1; overflow: hidden; pointer-events: none }
 .confetti i { position: absolute; top: -20px; width: 9px; height: 15px; background: var(--gate) }
 
 @media (prefers-reduced-motion: no-preference) {

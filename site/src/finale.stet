@@ -14,7 +14,7 @@ pub view Finale() {
   live winner = session.game.winner()
 
   if @winner is some(side) and side != session.setup.page_side { <Confetti/> }
-  <section class="finale side-{@winner?.name else "neither"}" aria-label="Result">
+  <section class="finale of-game side-{@winner?.name else "neither"}" aria-label="Result">
     if @winner is some(side) {
       <h2>"Hooray for the {side.name}!"</h2>
     } else {
@@ -37,10 +37,10 @@ pub view PuzzleFinale(number: PuzzleNumber, verdict: Verdict) {
   live next = PuzzleNumber.of(number + 1)
   live moves_on = verdict == :solved and @next is not none
 
-  <section class="finale puzzle {verdict.name}" aria-label="Result">
+  <section class="finale {verdict.name}" aria-label="Result">
     <h2>{words.outcome(verdict)}</h2>
     if session.star is some(star) {
-      <StarBadge star={star}/>
+      <div class="prize"><StarBadge star={star}/></div>
       <p>{puzzle_at(number).lesson}</p>
     }
     <button

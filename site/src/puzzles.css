@@ -29,9 +29,9 @@ h3 { grid-column: 1 / -1; margin: 0; color: var(--primary-text); font-size: 1rem
 .silver :global(svg + svg) { fill: #8793a3 }
 
 .heading, .goal { display: flex; justify-content: space-between; align-items: center; gap: 8px; text-align: start }
-h1 { margin: 0; color: var(--gold); font: 700 1.4rem/1.15 var(--font-heading) }
-.heading button { flex: none; border-color: #9fadc4; background: none; color: var(--paper) }
-.heading button:hover { background: #fff2 }
+h1 { margin: 0; color: var(--gold); font: 700 1.3rem/1.15 var(--font-heading) }
+.heading button { flex: none; background: #fff2; color: var(--paper) }
+.heading button:hover { background: #fff3 }
 .goal { margin: 2px 0 0; color: var(--paper); font-size: 1rem }
 .goal span { flex: none; color: var(--gold) }
 
