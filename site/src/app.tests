@@ -83,6 +83,7 @@ test "the rules open and close" {
   tab.click("Rules")
   expect tab.has_text(css(".help"), "7 strides from the inner ring, 10 from the middle and 13 from")
   expect tab.has_text(css(".help"), "A position that comes up three times is a draw")
+  expect tab.has_text(css(".help"), "a gold star, or a silver one if that try used Hint or Undo")
   tab.click("Let's ride")
   expect tab.count(css(".help")) == 0
 }

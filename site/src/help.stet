@@ -48,6 +48,13 @@ pub view Help(on.close) {
       "They're the same if each horse is in the same place, and the same brakes are cooling. "
       "For a grazing horse, that's the same spot, seat and rounds left."
     </p>
+    <p>
+      <b>"Puzzles teach the game."</b>
+      " Each gives you up to three moves to get a horse home, keep the other side out, or win. "
+      "Only one first move works, the page defends perfectly, and there are no draws. "
+      "Solving it earns a gold star, or a silver one if that try used Hint or Undo, "
+      "and you keep your best. Your game waits until you choose “Back to my game”."
+    </p>
     <details class="wide-only">
       <summary>"Keys"</summary>
       <shortcuts.Sheet commands={keys.commands}/>
