@@ -20,6 +20,8 @@ pub data Puzzle {
 pub fn puzzle_at(number: PuzzleNumber) -> Puzzle { puzzles[number - 1] }
 
 pub fn Puzzle.start(self) -> Game {
+  claim not result.has_draws
+
   Record { setup: Setup { meadow: @meadow }, moves: @opening }.replay().game.without_draws()
 }
 

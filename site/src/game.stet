@@ -83,6 +83,7 @@ pub fn Game.start(meadow: Meadow, places: Places) -> Game? {
 
 pub fn Game.without_draws(self) -> Game {
   require not @is_drawn()
+  claim not result.has_draws and result.position() == @position() and result.turn == @turn
 
   Game { ..self, has_draws: false, times_seen: 1 }
 }
@@ -158,6 +159,7 @@ pub fn Game.is_drawn(self) -> Bool {
 
   // A draw never takes away a win, and the rings stand still after it.
   claim if result { @winner() is none and not @are_rings_due() }
+  claim if result { @has_draws }
 
   @times_seen >= times_to_draw
 }

@@ -41,6 +41,23 @@ pub fn Goal.turns_left(self, game: Game) -> Int {
 
 // Returns none while the puzzle goes on.
 pub fn Goal.verdict(self, game: Game) -> Verdict? {
+  spec taken = game.moves_made() - @moves_made
+  spec has_scored = game.score(@side) > @own_score
+  spec rival_has_scored = game.score(@side.other()) > @rival_score
+  spec has_won = game.winner() == @side
+  spec has_lost = game.winner() == @side.other()
+
+  claim (result == :solved) == match @aim {
+    :get_home => has_scored or has_won
+    :keep_out => not rival_has_scored and not has_lost and (has_won or taken >= 2 * @moves)
+    :win => has_won
+  }
+
+  claim (result == :failed) == match @aim {
+    :keep_out => rival_has_scored or has_lost
+    else => result != :solved and (has_lost or taken >= 2 * @moves - 1)
+  }
+
   if @aim == :get_home and game.score(@side) > @own_score { return :solved }
   if @aim == :keep_out and game.score(@side.other()) > @rival_score { return :failed }
   if game.winner() is some(winner) {
@@ -53,6 +70,16 @@ pub fn Goal.verdict(self, game: Game) -> Verdict? {
 
 // These two are as in a game, except that the rings don't turn after the result.
 pub fn Goal.at_next_turn(self, game: Game, move: Move) -> Game {
+  claim if result.moves_made() returns now and game.moves_made() returns before {
+    now == before + 1
+  }
+
+  // Until there's a result, it's the other side's turn, so a puzzle can't be drawn or get stuck.
+  claim result.has_draws == game.has_draws
+  claim if @verdict(result) is none and not game.has_draws {
+    game.mover() is some(side) and result.mover() == side.other()
+  }
+
   @after_rings(game.after_move(move))
 }
 

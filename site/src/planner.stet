@@ -43,6 +43,9 @@ pub fn choose_move(game: Game, skill: Skill) -> Move? {
 // Among moves that are equally good, the page then makes the one that looks the most sensible. A
 // search also prunes more if it meets the strong moves early.
 pub fn likeliest_moves_first(game: Game) -> List<Move> {
+  claim every move in result { game.allows(move) and game.legal_moves().has(move) }
+  claim every move in game.legal_moves() { result.has(move) }
+
   ranked = game.legal_moves().map(move => (reluctance(game, move), move))
   ranked.sorted_by(((rank, _)) => rank).map(((_, move)) => move)
 }
