@@ -1,6 +1,6 @@
 # Bolt from the Carousel
 
-A board game in a web page. The children and the parents each have four wooden horses on a carousel of three turning rings, and the first to get three through the meadow's gates wins. Play either side against the page, at one of three skills, or share the screen with someone. A game takes about ten rounds.
+A board game in a web page. The children and the parents each have four wooden horses on a carousel of three turning rings, and the first to get three through the meadow's gates wins. Play either side against the page, at one of three skills, or share the screen with someone. A game takes about ten rounds, and a book of puzzles teaches it.
 
 It's written in Stet, and drawn in HTML and SVG. Stet's pages are experimental, and this one has been tried only in Chromium.
 
@@ -59,9 +59,16 @@ The first and last kinds can't be forced in fewer moves.
 - **Solving earns a gold star,** or a silver one if that try used Hint or Undo. "Try again", or picking a puzzle, begins a new try. Each puzzle keeps its best star, and none is ever lost or lowered. Stars outlast the tab, and all tabs share them.
 - **Your game waits.** Nothing done in a puzzle changes a saved game, and "Back to my game" returns to this tab's as it was. Starting a new game also leaves the puzzle. A reload keeps the puzzle, its moves and whether the try had help. A new tab never opens on a puzzle.
 
+The ticket left these open, and they're decided as follows.
+
+- A star is earned as the deciding move begins, so an Undo or a closed tab during that gallop doesn't lose it.
+- The result shows the star of this try, and the book shows the best. A gold star is filled, a silver one is half filled, and each has its name beside it.
+- Forecasts such as "Moon in 2" and "Sun now!" stay on the buttons, since they're facts and not advice.
+- Among answers that are equally good, the page prefers a gate, then a shift, then a brake.
+
 ## On a phone
 
-At 390 by 800, in games and puzzles alike, the board, every move, Undo and Hint show without scrolling. A result leaves the carousel in view, and the board's "+1" and "Bolt" are big enough to read.
+At 390 by 800, in games and puzzles alike, the board, every move, Undo and Hint show without scrolling. Undo, Hint and Puzzles are in the board's corners. A result covers the buttons for a turn and not the board, as a puzzle's does on any screen. The board's "+1" and "Bolt" are big enough to read.
 
 ## The rules that it keeps
 
@@ -79,7 +86,7 @@ At 390 by 800, in games and puzzles alike, the board, every move, Undo and Hint 
 
 *Draws*
 
-- A new game has counted just its first position. Each turn of the rings counts the position that the next round begins with, and a move counts nothing.
+- A new game has counted just its first position. Outside a puzzle, each turn of the rings counts the position that the next round begins with, and a move counts nothing.
 - A game is drawn just when a position has come up three times. It's never both won and drawn, and after a draw nobody moves and the rings stand still.
 
 *Bolts*
@@ -100,13 +107,24 @@ At 390 by 800, in games and puzzles alike, the board, every move, Undo and Hint 
 - A replay gives the position that the recorded moves lead to by the rules above, and stops only at a move that isn't allowed. It's drawn just when three of the rounds in that replay began with the same position. Undo's record drops a person's latest move and the page's answer, and no more.
 - The list of legal moves has every move that's allowed, and no other. The planner always has a move when it's someone's turn, and the rules allow it.
 
+*Puzzles*
+
+- Given the side, the scores and the count of moves that a puzzle began with, its result is as the table above says. It's never drawn, and the sides take turns until the result.
+- Hint's search gives a legal move that solves the puzzle against every defense, whenever there is one, and otherwise none.
+- The page's answer is legal, spoils the puzzle if any answer would, and otherwise holds out as long as any.
+- A try earns a star just when its recorded moves, replayed by the rules, solve its puzzle. The star is for that puzzle, and is gold just when the try isn't marked as helped. Undo marks it so, drops just the person's latest move and the answer, and never goes past the start.
+- Of the stars that are saved for a puzzle, the best is the one that counts. No two different stars are saved under the same key.
+
 **Only tested:**
 
-- That the live game stands where a replay of its record would, and has counted the same positions, after Undo or a reload too. It takes the same two steps, but the animation decides when. A `tested claim` in session.stet compares the two in every page test, though not in the middle of a glide, and one test interrupts moves with Undo and reloads.
+- That the live game or puzzle stands where a replay of its record would, and has counted the same positions, after Undo or a reload too. It takes the same two steps, but the animation decides when. A `tested claim` for each in session.stet compares the two in every page test, though not in the middle of a glide, and one test interrupts moves with Undo and reloads.
+- The book. A second search, which shares only the game's rules, finds that each puzzle has just one first move, and that the first and last kinds have no shorter solution. Hint is followed from each start against every line of defense. "Easiest first" is by the number of moves, and then by judgment.
+- That a goal is set up from its puzzle's start, that Hint marks a try as helped, and that stars are saved and shared, even by tabs that earn them at once.
+- That nothing done in a puzzle changes a saved game. The saves are compared after each of many random moves, hints, Undos and reloads.
 - That dealing ends, and gives each number the meadow that it always has. All 9999 are run.
 - What the claims share with the code: the distances, each ring's strides, where a gate's pen is, and the one-line lookups of a horse's place, a ring's brake and rate, and a gate's point.
 - Which of two horses gets a seat that both are due back at.
-- How well the page plays, and that it looks ahead by the rules. Any legal move would satisfy its claims. It takes a win, shifts toward a mark, and brakes or blocks to stop a loss. It takes a draw when it's behind or would lose, and not when it's well ahead or can win. Its pruning is compared with a plain search, and Lively beats Sleepy in most games from either side.
+- How well the page plays a game, and that it looks ahead by the rules. Any legal move would satisfy its claims. It takes a win, shifts toward a mark, and brakes or blocks to stop a loss. It takes a draw when it's behind or would lose, and not when it's well ahead or can win. Its pruning is compared with a plain search, and Lively beats Sleepy in most games from either side.
 - The forecasts, such as "Moon in 2", and the warnings, which are compared with playing on.
 - That each tab keeps its own game. Three tabs are compared with a model.
 - All that the page draws and says, its animation, its keys, its buttons, saving, and the fit on a phone. The sound is run in a test, but nobody has listened to it, and no test checks that a draw has no fanfare.
@@ -120,17 +138,21 @@ It's all in site/src.
 | Part | Files |
 |-|-|
 | The rules | carousel, geometry, meadow, gallop, herd, history, game and deal |
+| The puzzles' rules | goal, solver, book, attempt and stars |
 | The page's play | timetable has the rings' repeating alignments, and planner searches by them |
 | Positions, words and tunes, as plain functions | pose, motion, words and tunes |
-| The game in progress | record, session, keys and organ |
+| The game or puzzle in progress | record, session, trophies, keys and organ |
 | The picture | board, scenery, platform, figures and previews |
-| The rest of the page | app, controls, scoreboard, new_game, finale and help |
+| The rest of the page | app, controls, scoreboard, new_game, puzzles, finale and help |
 
 A saved game is a meadow's number and a list of moves. So a change to deal.stet changes the meadow under a saved game, which then keeps its moves up to the first that's no longer allowed. A checksum in deal.tests notices such a change. Most page tests play on meadow 1, which driver.tests describes.
+
+A puzzle is a meadow's number and its opening moves too. Tries and stars are saved by the puzzle's number, so a puzzle has to keep its place in book.stet. Each star is a record of its own, which nothing removes.
 
 Of Stet's parts, it uses the look, icons, dialog and shortcuts. It leaves these:
 
 - extra/undo keeps copies in memory, and dropping moves from the saved record lets Undo outlast a reload.
+- Tabs would hide two of the book's chapters, and all 18 puzzles fit on a phone's screen.
 - Toasts would cover the board or the buttons after every move, so the latest moves have a fixed place.
 - Tooltips need a pointer to rest on them, so each button says what it would do.
 - extra/zoomable would hide the gates that a move is aimed at, and every move has a full-size button.
