@@ -124,5 +124,7 @@ pub proof fn only_its_lane_matters(meadow: Meadow, from: Stall, obstacles: Obsta
   spec shorter = min(in_company.strides, alone.strides)
   spec next = line.hoofprint(shorter + 1)
   prove if shorter < in_company.strides { meadow.encloses(next) }
+
+  // So they're the same length, and end on the same hoofprint.
   prove in_company.strides == alone.strides
 }
