@@ -41,6 +41,17 @@ The brief left these open, and they're decided as follows.
 - There's no limit on the rounds.
 - The meadows are numbered from 1 to 9999, and a first visit gets meadow 1.
 
+## A head start
+
+To even up a game, "New game" can give either side a head start, whether a person or the page plays it. That side's horses 3 and 4 begin on the middle ring instead of the inner ring, each at its usual o'clock, even if that's a mark. The meadow and the other six horses are as usual, and the children still move first, in round 1.
+
+- **A horse whose middle stall is taken stays on the inner ring,** since no stall holds two horses. That happens to one of the two on 3,340 of the 9,999 meadows, and never to both. On meadow 2, Dot is in Comet's way, so only Toffee moves out.
+- **It isn't a move.** It costs no turn, isn't among the latest moves, and can't be undone. Forecasts, tips, Hint, draws and the page's play go by where the horses really are.
+- **A game keeps it** through Undo, a reload, a new tab and "Back to my game", and the line that names the meadow tells of it. "This one again" and "Another meadow" keep the choice, and "New game" opens on it.
+- Puzzles have none, and nor do games that were saved before there were head starts.
+
+**An open question for the owner:** the ticket doesn't say what happens when the middle stall is taken. Staying put follows the rule for a shift, but gives a smaller head start on a third of the meadows. The horse could take the next free middle stall instead, though changing that later would change saved games on those meadows.
+
 ## Puzzles
 
 "Puzzles" opens a book of 18, in three chapters of six, easiest first. Any can be picked. Each is a position that legal play reaches on a numbered meadow, with your side to move, and a goal of one to three of your moves. Exactly one first move solves it against every defense.
