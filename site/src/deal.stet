@@ -105,7 +105,7 @@ fn seat_horses(meadow: Meadow, edit rng: Rng) -> Places? {
   for at, ring in starting_rings {
     stall = Stall { ring, hour: rng.below(12) }
     across = Stall { ring, hour: (stall.hour + 6) % 12 }
-    if is_head_start(meadow, stall) or is_head_start(meadow, across) { return none }
+    if is_at_or_before_mark(meadow, stall) or is_at_or_before_mark(meadow, across) { return none }
     places[at] = :riding(stall)
     places[at + 4] = :riding(across)
   }
@@ -113,8 +113,8 @@ fn seat_horses(meadow: Meadow, edit rng: Rng) -> Places? {
   places
 }
 
-// No horse may start on a mark, or be carried to one by the first turn of the rings.
-fn is_head_start(meadow: Meadow, stall: Stall) -> Bool {
+// No horse is dealt onto a mark, or carried to one by the first turn of the rings.
+fn is_at_or_before_mark(meadow: Meadow, stall: Stall) -> Bool {
   next = stall.advanced(meadow.rate(stall.ring))
   gate_from(meadow, stall) is not none or gate_from(meadow, next) is not none
 }
