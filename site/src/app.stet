@@ -104,6 +104,16 @@ fn setup_words() -> Text {
   }
 
   setup = session.setup
-  if setup.page_side is none { return "Meadow {setup.meadow}, for two players" }
-  "Meadow {setup.meadow}, against a {setup.skill.name} page"
+  players = if setup.page_side is none {
+    "for two players"
+  } else {
+    "against a {setup.skill.name} page"
+  }
+
+  line = "Meadow {setup.meadow}, {players}"
+  if setup.head_start is some(side) {
+    "{line}, with a head start for the {side.name}"
+  } else {
+    line
+  }
 }

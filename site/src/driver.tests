@@ -14,6 +14,11 @@ pub fn shown_tip(tab: BrowserTab) -> Text { tab.texts(css(".moves p")).join("") 
 pub fn latest_moves(tab: BrowserTab) -> List<Text> { tab.texts(css("[role=log] li")) }
 pub fn result_lines(tab: BrowserTab) -> List<Text> { tab.texts(css(".finale h2, .finale p")) }
 
+// What a horse's button says of where it is, and of what lies ahead.
+pub fn described(tab: BrowserTab, horse: Str) -> Text {
+  tab.attribute(horse, "aria-description") else panic("{horse} has no description")
+}
+
 pub const seen_twice = "This position has come up twice. A third time is a draw."
 
 // Where something is drawn, to the nearest unit. Its transform begins "translate(X Y)".

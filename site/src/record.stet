@@ -2,14 +2,27 @@
 import json { Json }
 import ./deal { MeadowNumber, deal }
 import ./game { Game, Move }
+import ./head_start { with_head_start }
 import ./herd { Side }
 import ./history { Position }
 import ./planner { Skill }
 import ./words
 
-// `page_side` is none when two people play.
-pub data Setup { meadow: MeadowNumber = 1, page_side: Side? = :parents, skill: Skill = :sleepy }
+// `page_side` is none when two people play, and `head_start` is none when nobody has one.
+pub data Setup {
+  meadow: MeadowNumber = 1,
+  page_side: Side? = :parents,
+  skill: Skill = :sleepy,
+  head_start: Side? = none,
+}
+
 pub Setup is Json
+
+// The game before its first move.
+pub fn Setup.start(self) -> Game {
+  dealt = deal(@meadow)
+  if @head_start is some(side) { with_head_start(dealt, side) } else { dealt }
+}
 
 pub data Record { setup: Setup = Setup {}, moves: List<Move> = [] }
 pub Record is Json
@@ -41,19 +54,18 @@ spec fn rounds_begun_with(position: Position, start: Game, moves: [Move]) -> Int
 // Stops at the first move that isn't allowed.
 pub fn Record.replay(self) -> Replay {
   spec played = result.reports.size
-  claim played <= @moves.size
-    and position_after(deal(@setup.meadow), @moves[..played]) == result.game
+  claim played <= @moves.size and position_after(@setup.start(), @moves[..played]) == result.game
   claim if played < @moves.size { not result.game.allows(@moves[played]) }
 
   // Whether it's drawn depends on these moves alone, so one that was undone doesn't count.
   claim result.game.is_drawn() == any position: Position {
-    rounds_begun_with(position, deal(@setup.meadow), @moves[..played]) >= 3
+    rounds_begun_with(position, @setup.start(), @moves[..played]) >= 3
   }
 
   // Undo and the list of moves tell whose a move was by its place in the record.
   claim result.game.is_over() or result.game.mover() == side_of_move(played)
 
-  var game = deal(@setup.meadow), reports = List<Text>()
+  var game = @setup.start(), reports = List<Text>()
   spec start = game
   for at, move in @moves {
     invariant reports.size == at and position_after(start, @moves[..at]) == game

@@ -22,3 +22,23 @@ test "a replay stops at a draw, though the record goes on" {
   replay = Record { moves: braking_for(60) }.replay()
   expect replay.game.is_drawn() and replay.reports.size == 98
 }
+
+test "a replay begins from the head start, which isn't a move" {
+  setup = Setup { page_side: none, head_start: :children }
+  start = Record { setup }.replay()
+  expect start.reports == [] and start.game.stall(:toffee) == middle(2)
+  expect Record { setup }.taken_back() is none
+  expect Record { setup, moves: braking_for(1) }.replay().game.stall(:toffee) == middle(11)
+}
+
+// Dot and Maple step out and back in turn, which brings round 1's position back every 12 rounds.
+test "the head start's position is the first that counts toward a draw" {
+  setup = Setup { head_start: each(Side.all) }
+  out_and_back: List<Move> = [
+    :shift(:dot, :outward), :shift(:maple, :outward),
+    :shift(:dot, :inward), :shift(:maple, :inward),
+  ]
+  game = Record { setup, moves: List.filled_by(60, at => out_and_back[at % 4]) }.replay().game
+  expect game.is_drawn() and game.rounds_played() == 24
+  expect game.position() == setup.start().position()
+}

@@ -2,7 +2,6 @@
 import storage
 import ./attempt { Attempt }
 import ./book { PuzzleNumber, puzzle_at }
-import ./deal { deal }
 import ./game { Game, Move }
 import ./herd { Horse, Side }
 import ./organ
@@ -27,7 +26,7 @@ var attempt = @attempt_save.value
 pub live puzzle = @attempt?.puzzle
 pub live goal = @puzzle.map(number => puzzle_at(number).goal())
 
-pub var game = deal(@setup.meadow)
+pub var game = @setup.start()
 pub live verdict = @goal?.verdict(@game)
 pub live star = if @verdict == :solved { @attempt?.award()?.star } else { none }
 pub live is_over = @verdict is not none or @game.is_over()

@@ -2,10 +2,11 @@ import json
 import random
 import test_tabs { BrowserTab, TabStorageArea, css, open_blank_tab, open_tab, wait }
 import ./driver {
-  click_move, latest_moves, let_it_play, open_after, open_for_two, position, result_lines,
-  seen_twice, start_game, status, take_turns, whole_game,
+  click_move, described, latest_moves, let_it_play, open_after, open_for_two, position,
+  result_lines, seen_twice, start_game, status, take_turns, whole_game,
 }
 import ./carousel { Ring }
+import ./deal { deal }
 import ./planner { Skill }
 import ./pose { pose_of }
 import ./samples { braking_for, standoff }
@@ -119,6 +120,24 @@ fn open_with_save(text: Str) -> BrowserTab {
 test "a damaged save gives a fresh game" {
   tab = open_with_save(each("neigh", `{"setup":{"meadow":0},"moves":[]}`))
   expect tab.is_visible("Meadow 1, against a sleepy page") and status(tab) == "Your move, children."
+}
+
+test "a game that was saved before there were head starts opens without one" {
+  tab = open_with_save(
+    `{"setup":{"meadow":1,"page_side":null,"skill":"sleepy"},`
+      + `"moves":[{"shift":["toffee","outward"]},{"shift":["velvet","outward"]}]}`
+  )
+  expect tab.texts(css(".round b, .setup")) == ["2", "Meadow 1, for two players"]
+  expect described(tab, "Toffee") == "On the middle ring at 11 o'clock. Moon now!"
+  expect described(tab, "Comet") == "On the inner ring at 12 o'clock. No mark"
+}
+
+test "a saved game opens with its head start, and the line that names the meadow tells of it" {
+  tab = open_with_save(
+    `{"setup":{"meadow":1,"page_side":null,"skill":"sleepy","head_start":"children"},"moves":[]}`
+  )
+  expect tab.is_visible("Meadow 1, for two players, with a head start for the children")
+  expect described(tab, "Toffee") == "On the middle ring at 2 o'clock. Moon in 1"
 }
 
 test "a move that can't be saved is played, and the page says so" {
