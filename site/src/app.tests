@@ -84,6 +84,8 @@ test "the rules open and close" {
   expect tab.has_text(css(".help"), "7 strides from the inner ring, 10 from the middle and 13 from")
   expect tab.has_text(css(".help"), "A position that comes up three times is a draw")
   expect tab.has_text(css(".help"), "a gold star, or a silver one if that try used Hint or Undo")
+  expect tab.has_text(css(".help"), "its horses 3 and 4 begin on the middle ring")
+  expect tab.has_text(css(".help"), "If that stall is taken, the horse stays on the inner ring.")
   tab.click("Let's ride")
   expect tab.count(css(".help")) == 0
 }
@@ -249,6 +251,18 @@ test "on a phone, Undo and Hint show without scrolling, and the board's words ca
   // A line of 12-pixel text is about this tall.
   labels = tab.bounding_boxes(css(".stop text, .landing > text"))
   expect labels.size == 4 and labels.all(label => label.height >= 13.5)
+}
+
+test "on a phone, all of the form for a new game shows without scrolling" {
+  set_time_limit(120s)
+  tab = open_tab("/")
+  tab.resize(390, 800)
+  tab.click("New game")
+  wait(1s)
+  expect_on_phone(tab, [css("dialog h2"), "The parents", "Start"])
+  (form, start) = (tab.bounding_box(css("dialog")), tab.bounding_box("Start"))
+  expect start.y + start.height <= form.y + form.height
+  expect not tab.overflows_horizontally(css("dialog"))
 }
 
 test "on a phone, a puzzle's goal and its longest words leave room for every move" {

@@ -1,4 +1,4 @@
-.help { width: min(56rem, 100vw - 1rem); max-width: none }
+.help { width: min(66rem, 100vw - 1rem); max-width: none }
 h2 { outline: none }
 
 dl { display: grid; grid-template-columns: auto 1fr; align-items: start; gap: 6px 16px }

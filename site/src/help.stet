@@ -49,6 +49,12 @@ pub view Help(on.close) {
       "For a grazing horse, that's the same spot, seat and rounds left."
     </p>
     <p>
+      <b>"A head start evens things up."</b>
+      " Give it to either side in “New game”, and its horses 3 and 4 begin on the middle ring, "
+      "each at its usual o'clock. If that stall is taken, the horse stays on the inner ring. "
+      "It costs no turn, and can't be undone."
+    </p>
+    <p>
       <b>"Puzzles teach the game."</b>
       " Each gives you up to three moves to get a horse home, keep the other side out, or win. "
       "Only one first move works, the page defends perfectly, and there are no draws. "

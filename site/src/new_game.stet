@@ -10,11 +10,17 @@ pub fn random_meadow() -> MeadowNumber { Random.below(meadow_count) + 1 }
 pub view NewGame(current: Setup, on.start: Setup, on.close) {
   var page_side = current.page_side
   var skill = current.skill
+  var head_start = current.head_start
   var meadow: MeadowNumber? = random_meadow()
 
   fn start() {
     number = @meadow else return
-    on.start(Setup { meadow: number, page_side: @page_side, skill: @skill })
+    on.start(Setup {
+      meadow: number,
+      page_side: @page_side,
+      skill: @skill,
+      head_start: @head_start,
+    })
   }
 
   <dialog.Dialog aria-label="Set up a game" on.close={on.close()}>
@@ -53,6 +59,25 @@ pub view NewGame(current: Setup, on.start: Setup, on.close) {
             note="Plans {level.rounds.with_noun("round", "rounds")}"
             is_chosen={@skill == level}
             on.choose={@skill = level}
+          />
+        }
+      </fieldset>
+      <fieldset>
+        <legend>"Who gets a head start?"</legend>
+        <Choice
+          name="head-start"
+          label="Nobody"
+          note="An even start"
+          is_chosen={@head_start is none}
+          on.choose={@head_start = none}
+        />
+        for side in Side.all {
+          <Choice
+            name="head-start"
+            label="The {side.name}"
+            note="Start further out"
+            is_chosen={@head_start == side}
+            on.choose={@head_start = side}
           />
         }
       </fieldset>
