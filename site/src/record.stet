@@ -3,7 +3,7 @@ import json { Json }
 import ./deal { MeadowNumber, deal }
 import ./game { Game, Move }
 import ./head_start { with_head_start }
-import ./herd { Side }
+import ./herd { Horse, Side }
 import ./history { Position }
 import ./planner { Skill }
 import ./words
@@ -20,6 +20,23 @@ pub Setup is Json
 
 // The game before its first move.
 pub fn Setup.start(self) -> Game {
+  spec usual = deal(@meadow)
+  claim result == if @head_start is some(side) { with_head_start(usual, side) } else { usual }
+
+  // Whoever has the head start, it's the same meadow, and the children begin with every horse
+  // riding.
+  claim result.meadow == usual.meadow and result.is_at_first_turn()
+  claim every place in result.places { place is :riding(_) }
+
+  // Nobody is moved but that side's horses, and none of them is set back.
+  claim every horse: Horse {
+    result.place(horse) == usual.place(horse)
+      or (@head_start == horse.side
+        and usual.stall(horse) is some(was)
+        and result.stall(horse) is some(now)
+        and now.ring.strides > was.ring.strides)
+  }
+
   dealt = deal(@meadow)
   if @head_start is some(side) { with_head_start(dealt, side) } else { dealt }
 }
