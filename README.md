@@ -9,6 +9,10 @@ It's written in Stet, and drawn in HTML and SVG. Stet's pages are experimental, 
     stet prove
     stet release        # writes the site to site/dist
 
+## An open question
+
+Where should a horse with [a head start](#a-head-start) begin, if another already has its middle stall? The ticket doesn't say, and it happens on a third of the meadows. For now it stays on the inner ring, as it would if a shift were refused, so the head start is smaller there. It could take the next free middle stall instead, though that would change saved games with a head start on those meadows.
+
 ## How to play
 
 In each round the children take a turn, then the parents, and then each ring advances one, two or three stalls. Pick a horse, on the board or by its button, to see what it can do. A turn is one of these:
@@ -49,8 +53,6 @@ To even up a game, "New game" can give either side a head start, whether a perso
 - **It isn't a move.** It costs no turn, isn't among the latest moves, and can't be undone. Forecasts, tips, Hint, draws and the page's play go by where the horses really are.
 - **A game keeps it** through Undo, a reload, a new tab and "Back to my game", and the line that names the meadow tells of it. "This one again" and "Another meadow" keep the choice, and "New game" opens on it.
 - Puzzles have none, and nor do games that were saved before there were head starts.
-
-**An open question for the owner:** the ticket doesn't say what happens when the middle stall is taken. Staying put follows the rule for a shift, but gives a smaller head start on a third of the meadows. The horse could take the next free middle stall instead, though changing that later would change saved games on those meadows.
 
 ## Puzzles
 
@@ -113,6 +115,12 @@ At 390 by 800, in games and puzzles alike, the board, every move, Undo and Hint 
 - In every meadow that's dealt, each gate has a mark, and a bolt from any stall has room to land while the meadow is empty. Both are checked on every deal, and a layout that fails is dealt again.
 - So in play, a horse can bolt on its side's turn if no stride of its full gallop is in a grazing horse's circle. From an open gate's mark, it then goes through that gate.
 
+*Head starts*
+
+- A head start moves each of that side's horses that was dealt to the inner ring out to the middle ring, at the same o'clock, just when that stall is free. It moves no other horse, and keeps the meadow.
+- The children still begin, in round 1, and the position after the head start is the only one that's been counted.
+- A replay begins from the head start in its record, and Undo's record keeps it. With none, it begins from the deal as it is.
+
 *Undo, reloads and the planner*
 
 - A replay gives the position that the recorded moves lead to by the rules above, and stops only at a move that isn't allowed. It's drawn just when three of the rounds in that replay began with the same position. Undo's record drops a person's latest move and the page's answer, and no more.
@@ -133,6 +141,8 @@ At 390 by 800, in games and puzzles alike, the board, every move, Undo and Hint 
 - That a goal is set up from its puzzle's start, that Hint marks a try as helped, and that stars are saved and shared, even by tabs that earn them at once.
 - That nothing done in a puzzle changes a saved game. The saves are compared after each of many random moves, hints, Undos and reloads.
 - That dealing ends, and gives each number the meadow that it always has. All 9999 are run.
+- That the horses dealt to the inner ring are numbers 3 and 4, and that a head start always moves at least one. All 9999 meadows are run, for each side.
+- That the head start chosen in the form is saved, that it outlasts a reload, a new tab and a puzzle, and that an older save opens without one.
 - What the claims share with the code: the distances, each ring's strides, where a gate's pen is, and the one-line lookups of a horse's place, a ring's brake and rate, and a gate's point.
 - Which of two horses gets a seat that both are due back at.
 - How well the page plays a game, and that it looks ahead by the rules. Any legal move would satisfy its claims. It takes a win, shifts toward a mark, and brakes or blocks to stop a loss. It takes a draw when it's behind or would lose, and not when it's well ahead or can win. Its pruning is compared with a plain search, and Lively beats Sleepy in most games from either side.
@@ -148,7 +158,7 @@ It's all in site/src.
 
 | Part | Files |
 |-|-|
-| The rules | carousel, geometry, meadow, gallop, herd, history, game and deal |
+| The rules | carousel, geometry, meadow, gallop, herd, history, game, deal and head_start |
 | The puzzles' rules | goal, solver, book, attempt and stars |
 | The page's play | timetable has the rings' repeating alignments, and planner searches by them |
 | Positions, words and tunes, as plain functions | pose, motion, words and tunes |
@@ -156,7 +166,7 @@ It's all in site/src.
 | The picture | board, scenery, platform, figures and previews |
 | The rest of the page | app, controls, scoreboard, new_game, puzzles, finale and help |
 
-A saved game is a meadow's number and a list of moves. So a change to deal.stet changes the meadow under a saved game, which then keeps its moves up to the first that's no longer allowed. A checksum in deal.tests notices such a change. Most page tests play on meadow 1, which driver.tests describes.
+A saved game is a meadow's number, any head start and a list of moves. So a change to deal.stet or head_start.stet changes the start of a saved game, which then keeps its moves up to the first that's no longer allowed. A checksum in deal.tests, or head_start.tests, notices such a change. Most page tests play on meadow 1, which driver.tests describes.
 
 A puzzle is a meadow's number and its opening moves too. Tries and stars are saved by the puzzle's number, so a puzzle has to keep its place in book.stet. Each star is a record of its own, which nothing removes.
 
