@@ -99,12 +99,12 @@ At 390 by 800, in games and puzzles alike, the board, every move, Undo and Hint 
 
 *Draws*
 
-- A new game has counted just its first position. Outside a puzzle, each turn of the rings counts the position that the next round begins with, and a move counts nothing.
+- The position at the start of each round counts once toward a draw, round 1 included, and no other position counts. In a puzzle, the count stands still.
 - A game is drawn just when a position has come up three times. It's never both won and drawn, and after a draw nobody moves and the rings stand still.
 
 *Bolts*
 
-- A bolt ends exactly where its preview says: on that spot, or through that gate. The horse's position in the picture is then the end of the preview's route. That the views draw those two is only tested.
+- A bolt ends exactly where its preview says: on that spot, or through that gate. The point worked out for drawing the horse is the end of the preview's route. Drawing them is only tested.
 - A gallop follows the tangent, the way that its ring turns, for as many strides as the ring allows. Outer rings allow more. It stops early only at the fence or at a horse that's really grazing there, and never lands on the carousel or on a grazing horse.
 - A horse that gets to the fence goes through if its lane leads to an open gate, and not otherwise.
 - A riding horse has a preview unless it would land on the carousel.
@@ -117,38 +117,45 @@ At 390 by 800, in games and puzzles alike, the board, every move, Undo and Hint 
 
 *Head starts*
 
-- A head start moves each of that side's horses that was dealt to the inner ring out to the middle ring, at the same o'clock, just when that stall is free. It moves no other horse, and keeps the meadow.
-- The children still begin, in round 1, and the position after the head start is the only one that's been counted.
-- A replay begins from the head start in its record, and Undo's record keeps it. With none, it begins from the deal as it is.
+- Each of that side's horses on the inner ring begins on the middle ring instead, at the same o'clock, unless that stall is taken. The other horses and the meadow are as usual.
+- The children still begin, in round 1. The count toward a draw starts from the position with the head start.
 
-*Undo, reloads and the planner*
+*Undo, reloads and the page's moves*
 
-- A replay gives the position that the recorded moves lead to by the rules above, and stops only at a move that isn't allowed. It's drawn just when three of the rounds in that replay began with the same position. Undo's record drops a person's latest move and the page's answer, and no more.
-- The list of legal moves has every move that's allowed, and no other. The planner always has a move when it's someone's turn, and the rules allow it.
+A game is saved as its setup and its moves. Undo and a reload *replay* those moves from the start.
+
+- A replay starts with the head start that was saved, or from the usual places if there's none. It follows the rules above, and stops only at a move that isn't allowed.
+- A replay ends in a draw just when three of its rounds began with the same position, so moves that were undone don't count.
+- Undo drops a person's latest move and the page's answer from those moves, and no more. It keeps the setup, head start included.
+- The list of legal moves has every move that's allowed, and no other. When it's someone's turn in a game, the page and Hint always find a move, and the rules allow it.
 
 *Puzzles*
 
-- Given the side, the scores and the count of moves that a puzzle began with, its result is as the table above says. It's never drawn, and the sides take turns until the result.
-- Hint's search gives a legal move that solves the puzzle against every defense, whenever there is one, and otherwise none.
+These rest on three things that are only tested: that a puzzle's goal is set up from its start, that a move in a puzzle does what it does in a game, and that Hint and the page look ahead as far as the puzzle's last turn.
+
+- A puzzle is solved or failed as the table above says. It's never drawn, and the sides take turns until the result.
+- Hint gives a legal move that solves the puzzle against every defense, whenever there is one, and otherwise none.
 - The page's answer is legal, spoils the puzzle if any answer would, and otherwise holds out as long as any.
-- A try earns a star just when its recorded moves, replayed by the rules, solve its puzzle. The star is for that puzzle, and is gold just when the try isn't marked as helped. Undo marks it so, drops just the person's latest move and the answer, and never goes past the start.
-- Of the stars that are saved for a puzzle, the best is the one that counts. No two different stars are saved under the same key.
+- A try earns its puzzle's star just when its moves solve it. The star is gold unless the try is marked as helped.
+- Undo marks a try as helped. It drops just the person's latest move and the answer, and never goes past the start.
+- Of the stars that are saved for a puzzle, the best is the one that counts. Different stars get different names to be saved under, so that one can't replace another.
 
 **Only tested:**
 
 - That the live game or puzzle stands where a replay of its record would, and has counted the same positions, after Undo or a reload too. It takes the same two steps, but the animation decides when. A `tested claim` for each in session.stet compares the two in every page test, though not in the middle of a glide, and one test interrupts moves with Undo and reloads.
 - The book. A second search, which shares only the game's rules, finds that each puzzle has just one first move, and that the first and last kinds have no shorter solution. Hint is followed from each start against every line of defense. "Easiest first" is by the number of moves, and then by judgment.
-- That a goal is set up from its puzzle's start, that Hint marks a try as helped, and that stars are saved and shared, even by tabs that earn them at once.
+- That Hint marks a try as helped, and that stars are saved and shared, even by tabs that earn them at once.
 - That nothing done in a puzzle changes a saved game. The saves are compared after each of many random moves, hints, Undos and reloads.
 - That dealing ends, and gives each number the meadow that it always has. All 9999 are run.
 - That the horses dealt to the inner ring are numbers 3 and 4, and that a head start always moves at least one. All 9999 meadows are run, for each side.
 - That the head start chosen in the form is saved, that it outlasts a reload, a new tab and a puzzle, and that an older save opens without one.
 - What the claims share with the code: the distances, each ring's strides, where a gate's pen is, and the one-line lookups of a horse's place, a ring's brake and rate, and a gate's point.
 - Which of two horses gets a seat that both are due back at.
-- How well the page plays a game, and that it looks ahead by the rules. Any legal move would satisfy its claims. It takes a win, shifts toward a mark, and brakes or blocks to stop a loss. It takes a draw when it's behind or would lose, and not when it's well ahead or can win. Its pruning is compared with a plain search, and Lively beats Sleepy in most games from either side.
+- How well the page plays a game, and that it looks ahead by the rules. Any legal move would satisfy its claims. It takes a win, and shifts toward a mark. It brakes or blocks to stop a loss, though Sleepy can miss one when it plays the parents. It takes a draw when it's behind or would lose, and not when it's well ahead or can win. Its pruning is compared with a plain search, and Lively beats Sleepy in most games from either side.
 - The forecasts, such as "Moon in 2", and the warnings, which are compared with playing on.
 - That each tab keeps its own game. Three tabs are compared with a model.
-- All that the page draws and says, its animation, its keys, its buttons, saving, and the fit on a phone. The sound is run in a test, but nobody has listened to it, and no test checks that a draw has no fanfare.
+- The fit on a phone, but only in a narrow window without a touch screen. With one, the page is taller and some buttons are cut off, as [REVIEWS.md](REVIEWS.md) tells.
+- All that the page draws and says, its animation, its keys, its buttons, and saving. The sound is run in a test, but nobody has listened to it, and no test checks that a draw has no fanfare.
 
 A game has to end, since there are only so many positions, but no claim says so. A test has Lively play itself to a draw on meadow 1366.
 
