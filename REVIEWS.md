@@ -1,5 +1,34 @@
 # Reviews
 
+## 2027-01-08, a second review, at 18af97f
+
+I found no new bug. The code hasn't changed since the review below, so its bug and its questions are still open.
+
+### For the owner to decide
+
+1. **Should a tab that's only looked at replace the saved game?** Make a move against the page, and switch tabs before it has landed. The hidden tab stops there. Play on in a new tab, and close that one. When the first tab shows again, the page answers, and that older game becomes the one that changed last. The longer game is gone, with no warning, and nobody made a move. That keeps to README.md's rule, if the page's answer counts as a change. This gives round 3 for the second tab, and then round 2 for a new one:
+
+       stet eval site/src/app.stet <<'EOF'
+       a = open_tab("/"); a.click("Toffee"); a.click("Shift outward"); a.hide(); b = open_tab("/"); wait(5s); b.click("Toffee"); b.click("Bolt"); wait(5s); played = b.texts(css(".round")); b.close(); a.show(); wait(5s); (played, open_tab("/").texts(css(".round")))
+       EOF
+
+2. **Should "This one again" be under "Bolt" on a phone?** At 390 by 800, the result puts it just where the winning "Bolt" was. A quick double tap is safe. But with reduced motion, the result shows at once, and a second tap 0.55 seconds later starts a new game. The win can't then be seen or undone. With full motion, a tap after 1.4 seconds does the same.
+3. **Is the game meant to be playable by screen reader?** Your own horses' places and forecasts are read out. The rivals' places aren't, nor where the marks are, nor where a horse is grazing. The tip warns of a threat in a game, but a puzzle has no tip. After each move, the focus also drops to the page's body.
+4. **Should other phones fit too?** The tickets name only 390 by 800. At 360 wide the score wraps, and a result covers the children's gates. Held sideways, at 844 by 390, the board's lower part and all the move buttons need scrolling.
+
+### What I tried
+
+This was on the released site in Chromium, apart from the last two, which ran by `stet eval`.
+
+- **Moves on the board itself, and interruptions:** About 1,100 random steps, by mouse and by touch. They included Undo, puzzles, new games, freezing the tab and switching reduced motion, often in the middle of a move. The page matched its own reload all 103 times, and no horse, arrow or "Bolt" had its middle covered.
+- **The keyboard:** Playing by Tab and Enter, shortcuts behind each dialog, Escape, capitals, Ctrl+A, and holding Enter on a winning bolt.
+- **Storage that's blocked or full:** Play goes on, and the page says that it couldn't save.
+- **Closing at once:** The game and a new star outlasted quitting the browser during the gallop. A star was lost only when a script closed the tab in the same instant as the move, and not 20 milliseconds later.
+- **Other screens:** Widths from 320 to 1366, dark mode, forced colors and large text. Nothing that I saw was out of reach.
+- **Sound,** by the notes that were played: a fanfare for a win or a solved puzzle, none for a draw or a failure, and no note when it's off.
+- **How well the page plays:** Sleepy and Lively won all 2,720 games against a side that kept to brakes, shifts or bolts. Lively beat Sleepy in 484 of 600 games. Cunning beat Sleepy in 184 of 200, and Lively in 145 of 200.
+- **All 9,999 meadows:** None has a mark on the inner ring. With one horse grazing where a miss would leave it, no route that's drawn to a gate does more than clip the edge of its circle.
+
 ## 2027-01-08, at 08a9753
 
 One bug, in the layout. I found no wrong move, wrong result, lost save or panic.
