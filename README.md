@@ -9,10 +9,6 @@ It's written in Stet, and drawn in HTML and SVG. Stet's pages are experimental, 
     stet prove
     stet release        # writes the site to site/dist
 
-## An open question
-
-Where should a horse with [a head start](#a-head-start) begin, if another already has its middle stall? The ticket doesn't say, and it happens on a third of the meadows. For now it stays on the inner ring, as it would if a shift were refused, so the head start is smaller there. It could take the next free middle stall instead, though that would change saved games with a head start on those meadows.
-
 ## How to play
 
 In each round the children take a turn, then the parents, and then each ring advances one, two or three stalls. Pick a horse, on the board or by its button, to see what it can do. A turn is one of these:
@@ -30,6 +26,8 @@ In each round the children take a turn, then the parents, and then each ring adv
 - The page and Hint take a draw for an even game, worse than a win and better than a loss.
 
 **The tip** gives the first of these that applies, and names the lowest-numbered horse that fits: your own clear run, a rival on a mark, a rival riding onto one, and a grazing rival that's due back on one. A rival is due back if, were the rings to turn now with the brakes as they stand, it would get its seat back on an open gate's mark. One that would have to wait gets no warning.
+
+**Sleepy may miss a loss,** even one that's a move away, since it's meant to be beatable.
 
 The page has Undo, hints, sound and keys, which are listed under Rules. Each tab plays its own game, and keeps it through a reload. A new tab opens on the game that changed last, which is the only one that outlasts its tab.
 
@@ -82,6 +80,8 @@ The ticket left these open, and they're decided as follows.
 ## On a phone
 
 At 390 by 800, in games and puzzles alike, the board, every move, Undo and Hint show without scrolling. Undo, Hint and Puzzles are in the board's corners. A result covers the buttons for a turn and not the board, as a puzzle's does on any screen. The board's "+1" and "Bolt" are big enough to read.
+
+Smaller phones, and phones held sideways, may need scrolling.
 
 ## The rules that it keeps
 
