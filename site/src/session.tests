@@ -1,8 +1,8 @@
 import json
 import random
-import test_tabs { BrowserTab, TabStorageArea, css, open_blank_tab, open_tab, wait }
+import test_tabs { BrowserTab, TabStorageArea, css, open_blank_tab, open_tab, role, wait }
 import ./driver {
-  click_move, described, latest_moves, let_it_play, open_after, open_for_two, position,
+  click_move, described, latest_moves, let_it_play, open_after, open_for_two, pick_puzzle, position,
   result_lines, seen_twice, start_game, status, take_turns, whole_game,
 }
 import ./carousel { Ring }
@@ -232,6 +232,41 @@ test "a game outlasts a reload, though another tab has started a new one" {
   start_game(open_tab("/"), ["Two players"], meadow: 7)
   first.reload()
   expect first.texts(css(".round b, .setup")) == ["2", "Meadow 1, against a sleepy page"]
+}
+
+// How a tab is left with the page's answer still due, and how it's come back to.
+type Absence = hidden | hidden_and_reloaded | in_a_puzzle
+
+test "the page's answer in an old tab doesn't take the place of a newer game" {
+  absence = each(Absence.all)
+  first = open_tab("/")
+  click_move(first, :shift(:toffee, :outward))
+  if absence == :in_a_puzzle { pick_puzzle(first, 1) } else { first.hide() }
+  second = open_tab("/")
+  let_it_play(second)
+  take_turns(second, ["Toffee: Bolt"])
+  second.close()
+
+  if absence == :in_a_puzzle { first.click("Back to my game") } else { first.show() }
+  if absence == :hidden_and_reloaded { first.reload() }
+  let_it_play(first)
+  expect first.texts(css(".round b")) == ["2"]
+  first.reload()
+  expect first.texts(css(".round b")) == ["2"]
+  third = open_tab("/")
+  expect third.texts(css(".round b")) == ["3"] and third.is_visible(role(:img, "Children: 1 of 3"))
+
+  take_turns(first, ["Brake the inner ring"])
+  expect open_tab("/").screen() == first.screen()
+}
+
+test "a new tab opens at once on the page's answer to the latest move" {
+  first = open_tab("/")
+  take_turns(first, ["Toffee: Shift outward"])
+  first.close()
+  second = open_tab("/")
+  expect status(second) == "Your move, children." and second.texts(css(".round b")) == ["2"]
+  expect latest_moves(second) == ["Toffee shifted outward.", "Maple shifted outward."]
 }
 
 type Deed = play | undo | start | reload | reopen
