@@ -310,6 +310,64 @@ test "whatever three tabs do, each keeps its own game, and a new one opens on th
   }
 }
 
+fn game_in(tab: BrowserTab) -> Record {
+  json.decode<Record>(tab.stored(:session, "game") else panic("the tab has no game"))
+}
+
+fn with_answer(saved: Record) -> Record {
+  position = saved.replay().game
+  if position.mover() != saved.setup.page_side { return saved }
+  answer = choose_move(position, saved.setup.skill) else return saved
+  Record { ..saved, moves: saved.moves + [answer] }
+}
+
+// At each step a person comes to one of three tabs, may change its game, and leaves it at once.
+test "whenever the page answers, a new tab opens on the game that a person last changed" {
+  set_time_limit(120s)
+  var rng = random.new(each(1..=4))
+  var tabs = [open_tab("/"), open_tab("/"), open_tab("/")]
+  var latest = Record {}
+  var author: Int? = none
+  for _ in 0..30 {
+    at = rng.below(3)
+    tab = tabs[at]
+    tab.set_frame_rate(5)
+    tab.show()
+    if tab.is_visible("Back to my game") { tab.click("Back to my game") }
+    if rng.below(2) == 0 {
+      let_it_play(tab)
+      moves = game_in(tab).replay().game.legal_moves()
+      match rng.below(4) {
+        0 if tab.is_enabled("Undo") => tab.click("Undo")
+        1 => start_game(tab, [["Children", "Parents"][rng.below(2)]], rng.below(9999) + 1)
+        else => click_move(tab, moves[rng.below(moves.size)])
+      }
+
+      (latest, author) = (game_in(tab), at)
+    }
+
+    match rng.below(4) {
+      0 => tab.hide()
+      1 => pick_puzzle(tab, 1)
+      2 => tab.reload()
+      else => {
+        tab.close()
+        tabs[at] = open_tab("/")
+        if author == at { author = none }
+      }
+    }
+
+    wait(1s * rng.below(4))
+    visitor = open_tab("/")
+    expect [latest, with_answer(latest)].has(game_in(visitor))
+    if author is some(mover) and game_in(tabs[mover]) != latest {
+      expect game_in(visitor) == game_in(tabs[mover])
+    }
+
+    visitor.close()
+  }
+}
+
 fn expect_round(tab: BrowserTab, round: Int, is_repeat: Bool) {
   expect tab.texts(css(".round b")) == ["{round}"] and result_lines(tab) == []
   expect tab.is_visible(seen_twice) == is_repeat
