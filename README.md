@@ -29,7 +29,9 @@ In each round the children take a turn, then the parents, and then each ring adv
 
 **Sleepy may miss a loss,** even one that's a move away, since it's meant to be beatable.
 
-The page has Undo, hints, sound and keys, which are listed under Rules. Each tab plays its own game, and keeps it through a reload. A new tab opens on the game that changed last, which is the only one that outlasts its tab.
+The page has Undo, hints, sound and keys, which are listed under Rules.
+
+**Each tab plays its own game,** and keeps it through a reload. A new tab opens on the game in which a person last moved, used Undo or started afresh, with the page's answer if it has made one. That's the only game that outlasts its tab, and the page's move in any other never takes its place. Two tabs with the same setup and the same moves count as one game.
 
 The brief left these open, and they're decided as follows.
 
@@ -153,7 +155,7 @@ These rest on three things that are only tested: that a puzzle's goal is set up 
 - Which of two horses gets a seat that both are due back at.
 - How well the page plays a game, and that it looks ahead by the rules. Any legal move would satisfy its claims. It takes a win, and shifts toward a mark. It brakes or blocks to stop a loss, though Sleepy can miss one when it plays the parents. It takes a draw when it's behind or would lose, and not when it's well ahead or can win. Its pruning is compared with a plain search, and Lively beats Sleepy in most games from either side.
 - The forecasts, such as "Moon in 2", and the warnings, which are compared with playing on.
-- That each tab keeps its own game. Three tabs are compared with a model.
+- That each tab keeps its own game, and that only a person changes which one a new tab opens on. Three tabs are compared with a model, and three more are hidden, reloaded, closed and taken to puzzles while the page's answer is due. A browser has no lock on this storage, so if two tabs save within a few milliseconds, either may count as the later.
 - The fit on a phone, but only in a narrow window without a touch screen. With one, the page is taller and some buttons are cut off, as [REVIEWS.md](REVIEWS.md) tells.
 - All that the page draws and says, its animation, its keys, its buttons, and saving. The sound is run in a test, but nobody has listened to it, and no test checks that a draw has no fanfare.
 

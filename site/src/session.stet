@@ -12,7 +12,8 @@ import ./trophies
 import ./tunes
 import ./words
 
-// Each tab keeps its own game through a reload. A new tab opens on the game that changed last.
+// Each tab keeps its own game through a reload. A new tab opens on the game that a person changed
+// last.
 live latest_save = storage.slot("game", Record {})
 live own_save = storage.slot("game", Record {}, area: :session, shows_notice: false)
 
@@ -124,6 +125,21 @@ fn save() {
   }
 }
 
+fn save_move(move: Move) {
+  if edit @attempt is some(attempt) {
+    attempt.moves.push(move)
+    save()
+    return
+  }
+
+  // The page may be answering in a game that a person has since left for another. A tab that was
+  // frozen hasn't heard of that one, so the save is read again.
+  @latest_save.read_again()
+  is_latest = @mover != @page_side or @latest_save.found == @record
+  @record.moves.push(move)
+  if is_latest { save() } else { @own_save.set(@record) }
+}
+
 task resume_saved_game {
   // The game is this tab's from now on, even if another tab saves before anyone moves here.
   @own_save.set(@record)
@@ -210,8 +226,7 @@ table duration_of(move: Move) -> Duration {
 
 fn show_move(move: Move) {
   let_go()
-  if edit @attempt is some(attempt) { attempt.moves.push(move) } else { @record.moves.push(move) }
-  save()
+  save_move(move)
   @reports.push(words.report(@game, move))
   organ.play(tunes.tune_of(@game, move))
   after = @game.after_move(move)

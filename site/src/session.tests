@@ -260,6 +260,14 @@ test "the page's answer in an old tab doesn't take the place of a newer game" {
   expect open_tab("/").screen() == first.screen()
 }
 
+test "nor does the answer in a tab that was frozen, and never heard of the newer game" {
+  tab = open_tab("/")
+  click_move(tab, :shift(:toffee, :outward))
+  tab.store(:local, "game", json.encode(Record { setup: Setup { meadow: 7 } }), is_heard: false)
+  let_it_play(tab)
+  expect latest_moves(tab).size == 2 and open_tab("/").is_visible("Meadow 7, against a sleepy page")
+}
+
 test "a new tab opens at once on the page's answer to the latest move" {
   first = open_tab("/")
   take_turns(first, ["Toffee: Shift outward"])
