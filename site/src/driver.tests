@@ -52,6 +52,15 @@ pub fn open_after(moves: [Move], setup: Setup = Setup { page_side: none }) -> Br
   tab
 }
 
+// The phone that the page is promised to fit.
+pub fn open_phone(has_touch: Bool = true) -> BrowserTab {
+  tab = open_blank_tab()
+  if has_touch { tab.add_touch_screen() }
+  tab.resize(390, 800)
+  tab.visit("/")
+  tab
+}
+
 pub fn click_move(tab: BrowserTab, move: Move) {
   if move.horse() is some(horse) { tab.click(horse.title) }
   tab.click(match move {
