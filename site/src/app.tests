@@ -1,10 +1,9 @@
 import sim { always }
-import test_tabs { BrowserTab, css, open_tab, role, wait }
+import test_tabs { css, open_tab, role, wait }
 import ./driver {
-  latest_moves, let_it_play, open_after, open_for_two, open_puzzle, position, result_lines,
+  latest_moves, let_it_play, open_after, open_for_two, position, result_lines,
   seen_twice, shown_tip, start_game, status, take_turns, whole_game,
 }
-import ./record { Setup }
 import ./samples { braking_for }
 
 with test_tabs
@@ -137,17 +136,6 @@ test "there's no warning of a seat that's due on a mark with another horse in it
   expect shown_tip(tab) == "Steer a horse onto a colored mark, then bolt through that mark's gate."
 }
 
-test "on a phone, the board and every move fit on the screen" {
-  set_time_limit(120s)
-  tab = open_tab("/")
-  tab.resize(390, 800)
-  tab.click("Pip")
-  expect not tab.overflows_horizontally(css("html"))
-  brake = tab.bounding_box("Brake the outer ring")
-  expect tab.bounding_box(css(".stage")).y >= 0.0 and brake.y + brake.height <= 800.0
-  expect brake.x + brake.width <= 390.0
-}
-
 test "random clicks and reloads don't break the page" {
   set_time_limit(120s)
   open_tab("/").run_random_steps(80)
@@ -213,87 +201,4 @@ test "the word of a repeat stays all through its round, beside the tip" {
   expect status(tab) == "The rings turn…"
   wait(2s)
   expect tab.texts(css(".round b")) == ["27"] and not tab.is_visible(seen_twice)
-}
-
-test "on a phone, the word of a repeat fits with the board, the score and every move" {
-  set_time_limit(120s)
-  tab = open_after(braking_for(25))
-  tab.resize(each(320, 390), 800)
-  expect not tab.overflows_horizontally(css("html"))
-    and not tab.overflows_horizontally(css(".repeat"))
-  (notice, brake) = (tab.bounding_box(css(".repeat")), tab.bounding_box("Brake the outer ring"))
-  expect notice.y >= 0.0 and notice.y + notice.height <= tab.bounding_box(css(".scores")).y
-  expect tab.bounding_box(css(".stage")).y >= 0.0 and brake.y + brake.height <= 800.0
-}
-
-fn expect_on_phone(tab: BrowserTab, targets: [Text]) {
-  for target in targets {
-    box = tab.bounding_box(target)
-    expect box.x >= 0.0 and box.x + box.width <= 390.0
-    expect box.y >= 0.0 and box.y + box.height <= 800.0
-  }
-}
-
-test "on a phone, Undo and Hint show without scrolling, and the board's words can be read" {
-  set_time_limit(120s)
-  tab = if each(false, true) { open_puzzle(12) } else { open_tab("/") }
-  tab.resize(390, 800)
-  tab.click("Dot")
-  expect_on_phone(tab, [
-    css("h1"),
-    css(".stage"),
-    "Undo",
-    "Hint",
-    "Puzzles",
-    "Brake the outer ring",
-  ])
-
-  // A line of 12-pixel text is about this tall.
-  labels = tab.bounding_boxes(css(".stop text, .landing > text"))
-  expect labels.size == 4 and labels.all(label => label.height >= 13.5)
-}
-
-test "on a phone, all of the form for a new game shows without scrolling" {
-  set_time_limit(120s)
-  tab = open_tab("/")
-  tab.resize(390, 800)
-  tab.click("New game")
-  wait(1s)
-  expect_on_phone(tab, [css("dialog h2"), "The parents", "Start"])
-  (form, start) = (tab.bounding_box(css("dialog")), tab.bounding_box("Start"))
-  expect start.y + start.height <= form.y + form.height
-  expect not tab.overflows_horizontally(css("dialog"))
-}
-
-test "on a phone, a puzzle's goal and its longest words leave room for every move" {
-  set_time_limit(120s)
-  tab = open_puzzle(15)
-  tab.resize(390, 800)
-  take_turns(tab, ["Brake the outer ring", "Hint"])
-  expect status(tab) == "It can't be done from here. Try Undo."
-  expect_on_phone(tab, [css("h1"), css(".goal"), "Back to my game", "Brake the outer ring"])
-}
-
-test "on a phone, a result leaves the board, the score and Undo in view" {
-  set_time_limit(120s)
-  heading = each("Hooray for the children!", "It's a draw!", "Solved!", "Not this time.")
-  tab = match heading {
-    "Hooray for the children!" => open_after(
-      puzzle_at(14).opening + [:bolt(:pip), :brake(:inner), :bolt(:dot)],
-      Setup { meadow: puzzle_at(14).meadow },
-    )
-    "It's a draw!" => open_after(braking_for(49))
-    else => open_puzzle(7)
-  }
-
-  tab.resize(390, 800)
-  if heading == "Solved!" { tab.click("Brake the middle ring") }
-  if heading == "Not this time." { tab.click("Brake the inner ring") }
-  let_it_play(tab)
-  expect result_lines(tab)[0] == heading
-  kept: List<Text> = [css("header"), css(".stage"), css(".scores"), "Undo"]
-  expect_on_phone(tab, kept + [css(".finale")])
-  for target in kept {
-    expect not tab.bounding_box(target).overlaps(tab.bounding_box(css(".finale")))
-  }
 }

@@ -61,6 +61,12 @@ pub fn open_phone(has_touch: Bool = true) -> BrowserTab {
   tab
 }
 
+// As `open_after` does, but in a tab that's already open.
+pub fn load_game(tab: BrowserTab, moves: [Move], setup: Setup = Setup { page_side: none }) {
+  tab.store(:session, "game", json.encode(Record { setup, moves }))
+  tab.reload()
+}
+
 pub fn click_move(tab: BrowserTab, move: Move) {
   if move.horse() is some(horse) { tab.click(horse.title) }
   tab.click(match move {

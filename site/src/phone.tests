@@ -1,7 +1,35 @@
 import test_tabs { BrowserTab, css, wait }
-import ./driver { open_phone, pick_puzzle }
+import ./book { puzzle_at }
+import ./driver {
+  let_it_play, load_game, open_phone, pick_puzzle, result_lines, status, take_turns, whole_game,
+}
+import ./record { Setup }
+import ./samples { braking_for }
 
 with test_tabs
+
+// Buttons and their words are larger with a touch screen.
+fn open_either_phone() -> BrowserTab { open_phone(has_touch: each(false, true)) }
+
+fn expect_on_phone(tab: BrowserTab, targets: [Text]) {
+  for box in targets.flat_map(target => tab.bounding_boxes(target)) {
+    expect box.x >= 0.0 and box.x + box.width <= 390.0
+    expect box.y >= 0.0 and box.y + box.height <= 800.0
+  }
+}
+
+fn expect_play_to_fit(tab: BrowserTab) {
+  expect_on_phone(tab, [css("header, .stage, .corner, .scores, .tile, .finale")])
+}
+
+fn expect_dialog_to_fit(tab: BrowserTab) {
+  wait(1s)
+  expect_on_phone(tab, [css("dialog")])
+  frame = tab.bounding_box(css("dialog"))
+  for box in tab.bounding_boxes(css("dialog h2, dialog button")) {
+    expect box.y >= frame.y and box.y + box.height <= frame.y + frame.height
+  }
+}
 
 test "with a touch screen, all of Start and Cancel shows" {
   set_time_limit(120s)
@@ -24,4 +52,133 @@ test "with a touch screen, all of each brake shows in every puzzle" {
       expect brake.y + brake.height <= 800.0 and brake.height >= 44.0
     }
   }
+}
+
+test "on a phone, the board and every move fit on the screen" {
+  set_time_limit(120s)
+  tab = open_either_phone()
+  tab.click("Pip")
+  expect not tab.overflows_horizontally(css("html"))
+  brake = tab.bounding_box("Brake the outer ring")
+  expect tab.bounding_box(css(".stage")).y >= 0.0 and brake.y + brake.height <= 800.0
+  expect brake.x + brake.width <= 390.0
+}
+
+test "on a phone, the word of a repeat fits with the board, the score and every move" {
+  set_time_limit(120s)
+  (width, has_touch) = each((320, false), (390, false), (390, true))
+  tab = open_phone(has_touch)
+  load_game(tab, braking_for(25))
+  tab.resize(width, 800)
+  expect not tab.overflows_horizontally(css("html"))
+    and not tab.overflows_horizontally(css(".repeat"))
+  (notice, brake) = (tab.bounding_box(css(".repeat")), tab.bounding_box("Brake the outer ring"))
+  expect notice.y >= 0.0 and notice.y + notice.height <= tab.bounding_box(css(".scores")).y
+  expect tab.bounding_box(css(".stage")).y >= 0.0 and brake.y + brake.height <= 800.0
+}
+
+test "on a phone, Undo and Hint show without scrolling, and the board's words can be read" {
+  set_time_limit(120s)
+  tab = open_either_phone()
+  if each(false, true) { pick_puzzle(tab, 12) }
+  tab.click("Dot")
+  expect_on_phone(tab, [
+    css("h1"),
+    css(".stage"),
+    "Undo",
+    "Hint",
+    "Puzzles",
+    "Brake the outer ring",
+  ])
+
+  // A line of 12-pixel text is about this tall.
+  labels = tab.bounding_boxes(css(".stop text, .landing > text"))
+  expect labels.size == 4 and labels.all(label => label.height >= 13.5)
+}
+
+test "on a phone, all of the form for a new game shows without scrolling" {
+  set_time_limit(120s)
+  tab = open_either_phone()
+  tab.click("New game")
+  wait(1s)
+  expect_on_phone(tab, [css("dialog h2"), "The parents", "Start"])
+  (form, start) = (tab.bounding_box(css("dialog")), tab.bounding_box("Start"))
+  expect start.y + start.height <= form.y + form.height
+  expect not tab.overflows_horizontally(css("dialog"))
+}
+
+test "on a phone, a puzzle's goal and its longest words leave room for every move" {
+  set_time_limit(120s)
+  tab = open_either_phone()
+  pick_puzzle(tab, 15)
+  take_turns(tab, ["Brake the outer ring", "Hint"])
+  expect status(tab) == "It can't be done from here. Try Undo."
+  expect_on_phone(tab, [css("h1"), css(".goal"), "Back to my game", "Brake the outer ring"])
+}
+
+test "on a phone, a result leaves the board, the score and Undo in view" {
+  set_time_limit(120s)
+  heading = each("Hooray for the children!", "It's a draw!", "Solved!", "Not this time.")
+  tab = open_either_phone()
+  match heading {
+    "Hooray for the children!" => load_game(
+      tab,
+      puzzle_at(14).opening + [:bolt(:pip), :brake(:inner), :bolt(:dot)],
+      Setup { meadow: puzzle_at(14).meadow },
+    )
+    "It's a draw!" => load_game(tab, braking_for(49))
+    else => pick_puzzle(tab, 7)
+  }
+
+  if heading == "Solved!" { tab.click("Brake the middle ring") }
+  if heading == "Not this time." { tab.click("Brake the inner ring") }
+  let_it_play(tab)
+  expect result_lines(tab)[0] == heading
+  kept: List<Text> = [css("header"), css(".stage"), css(".scores"), "Undo"]
+  expect_on_phone(tab, kept + [css(".finale")])
+  for target in kept {
+    expect not tab.bounding_box(target).overlaps(tab.bounding_box(css(".finale")))
+  }
+}
+
+test "on a phone, each puzzle fits from its start to its result, and so does the book" {
+  set_time_limit(240s)
+  tab = open_either_phone()
+  for number in 1..=18 {
+    tab.click("Puzzles")
+    expect_dialog_to_fit(tab)
+    tab.click(css(".book button[aria-label^='{number}. ']"))
+    for _ in 0..puzzle_at(number).moves {
+      expect_play_to_fit(tab)
+      tab.click("Hint")
+      expect_play_to_fit(tab)
+      tab.click(css(".hinted"))
+      let_it_play(tab)
+    }
+
+    expect status(tab) == "Solved!"
+    expect_play_to_fit(tab)
+  }
+
+  tab.click("Puzzles")
+  expect tab.is_visible("18 of 18 solved")
+  expect_dialog_to_fit(tab)
+}
+
+test "on a phone, a whole game fits at every step, and so does the form for the next" {
+  set_time_limit(120s)
+  tab = open_either_phone()
+  load_game(tab, [])
+  for turn in whole_game {
+    for label in turn.split_text(": ") {
+      tab.click(label)
+      expect_play_to_fit(tab)
+    }
+
+    let_it_play(tab)
+    expect_play_to_fit(tab)
+  }
+
+  tab.click("New game")
+  expect_dialog_to_fit(tab)
 }
