@@ -74,7 +74,7 @@ footer p { flex-basis: 100%; margin: 0; color: #9fadc4; font-size: 0.8rem; text-
   }
   header { padding: 8px 8px 0 }
   h1 { font-size: 1.7rem }
-  .booth { gap: 8px; margin-inline: 8px; padding: 32px 10px 10px }
+  .booth { gap: 6px; margin-inline: 8px; padding: 32px 10px 10px }
   .prompt { font-size: 1.15rem }
   footer { margin-inline: 0 }
 

@@ -39,8 +39,9 @@ legend { margin-bottom: 6px; padding: 0; color: var(--faded-ink); font-size: 0.8
 .mount svg { width: 58px; height: 44px }
 
 @media (max-width: 860px) {
+  fieldset { gap: 6px }
   legend { margin-bottom: 2px }
   .tile { padding-block: 3px }
   .moves { min-height: 50px }
-  .mount svg { height: 34px }
+  .mount svg { height: 32px }
 }

@@ -38,4 +38,7 @@ h1 { margin: 0; color: var(--gold); font: 700 1.3rem/1.15 var(--font-heading) }
 @media (max-width: 600px) {
   .book { padding: 12px }
   section { grid-template-columns: repeat(2, minmax(0, 1fr)) }
+
+  /* A touch screen's larger words would wrap, and push "Close" out of sight. */
+  .entry { padding-block: 4px; font-size: 0.875rem }
 }
