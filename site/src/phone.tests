@@ -1,4 +1,4 @@
-import test_tabs { BrowserTab, css, wait }
+import test_tabs { BoundingBox, BrowserTab, css, wait }
 import ./book { puzzle_at }
 import ./driver {
   let_it_play, load_game, open_phone, pick_puzzle, result_lines, status, take_turns, whole_game,
@@ -181,4 +181,42 @@ test "on a phone, a whole game fits at every step, and so does the form for the 
 
   tab.click("New game")
   expect_dialog_to_fit(tab)
+}
+
+// Taps the middle of where something was, whatever is there now.
+fn tap_again(tab: BrowserTab, box: BoundingBox) {
+  page = tab.bounding_box(css("main"))
+  tab.finger_down(css("main"), box.x + box.width / 2.0 - page.x, box.y + box.height / 2.0 - page.y)
+  tab.finger_up()
+}
+
+test "a second tap on the winning Bolt leaves the win to be seen and undone" {
+  set_time_limit(120s)
+  tab = open_phone()
+  tab.set_reduced_motion(each(true, false))
+  load_game(tab, [])
+  take_turns(tab, whole_game[..10])
+  tab.tap("Dot")
+  bolt = tab.bounding_box("Bolt")
+  tab.tap("Bolt")
+  for pause in [600ms, 5s] {
+    wait(pause)
+    tap_again(tab, bolt)
+  }
+
+  expect result_lines(tab) == ["Hooray for the children!", "3 gates to 2, in 6 rounds."]
+  tab.tap("Undo")
+  expect status(tab) == "Your move, children." and tab.texts(css(".round b")) == ["6"]
+}
+
+test "a second tap on Bolt leaves a puzzle's result showing" {
+  set_time_limit(120s)
+  tab = open_phone()
+  pick_puzzle(tab, 1)
+  tab.tap("Pip")
+  bolt = tab.bounding_box("Bolt")
+  tab.tap("Bolt")
+  let_it_play(tab)
+  tap_again(tab, bolt)
+  expect result_lines(tab) == ["Not this time."]
 }
