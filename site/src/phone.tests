@@ -1,5 +1,5 @@
 import test_tabs { BoundingBox, BrowserTab, css, wait }
-import ./book { puzzle_at }
+import ./book { Puzzle, puzzle_at }
 import ./driver {
   let_it_play, load_game, open_phone, pick_puzzle, result_lines, status, take_turns, whole_game,
 }
@@ -20,6 +20,19 @@ fn expect_on_phone(tab: BrowserTab, targets: [Text]) {
 
 fn expect_play_to_fit(tab: BrowserTab) {
   expect_on_phone(tab, [css("header, .stage, .corner, .scores, .tile, .finale")])
+}
+
+// Where the buttons for shifts, bolts and brakes are.
+fn places_of_moves(tab: BrowserTab) -> List<BoundingBox> {
+  tab.bounding_boxes(css(".moves, .brake"))
+}
+
+// A browser gives a tap to a button that's close by, so it isn't enough that none overlaps.
+fn expect_no_button_near(tab: BrowserTab, places: [BoundingBox]) {
+  for button in tab.bounding_boxes(css("button:enabled")) {
+    reach = BoundingBox { ..button, y: button.y - 20.0, height: button.height + 40.0 }
+    expect not places.any(place => place.overlaps(reach))
+  }
 }
 
 fn expect_dialog_to_fit(tab: BrowserTab) {
@@ -148,9 +161,11 @@ test "on a phone, each puzzle fits from its start to its result, and so does the
     tab.click("Puzzles")
     expect_dialog_to_fit(tab)
     tab.click(css(".book button[aria-label^='{number}. ']"))
+    var places = List<BoundingBox>()
     for _ in 0..puzzle_at(number).moves {
       expect_play_to_fit(tab)
       tab.click("Hint")
+      places += places_of_moves(tab)
       expect_play_to_fit(tab)
       tab.click(css(".hinted"))
       let_it_play(tab)
@@ -158,6 +173,7 @@ test "on a phone, each puzzle fits from its start to its result, and so does the
 
     expect status(tab) == "Solved!"
     expect_play_to_fit(tab)
+    expect_no_button_near(tab, places)
   }
 
   tab.click("Puzzles")
@@ -219,4 +235,49 @@ test "a second tap on Bolt leaves a puzzle's result showing" {
   let_it_play(tab)
   tap_again(tab, bolt)
   expect result_lines(tab) == ["Not this time."]
+}
+
+type Finish = winning_bolt | losing_shift | drawing_brake | solving_brake | failing_shift
+
+// Brings the page to the turn before a result, and gives that turn and the result's heading.
+fn lead_up_to(tab: BrowserTab, finish: Finish) -> (Text, Text) {
+  Puzzle { meadow, opening, .. } = puzzle_at(14)
+  match finish {
+    :winning_bolt => {
+      load_game(tab, opening + [:bolt(:pip), :brake(:inner)], Setup { meadow })
+      ("Dot: Bolt", "Hooray for the children!")
+    }
+    :losing_shift => {
+      load_game(tab, opening + [:bolt(:pip)], Setup { meadow, page_side: :children })
+      ("Maple: Shift outward", "Hooray for the children!")
+    }
+    :drawing_brake => {
+      load_game(tab, braking_for(49)[..97])
+      ("Brake the inner ring", "It's a draw!")
+    }
+    :solving_brake => {
+      pick_puzzle(tab, 7)
+      ("Brake the middle ring", "Solved!")
+    }
+    :failing_shift => {
+      pick_puzzle(tab, 7)
+      ("Maple: Shift inward", "Not this time.")
+    }
+  }
+}
+
+test "whatever the result, it has no button where a move's was, and stays through taps there" {
+  set_time_limit(120s)
+  tab = open_either_phone()
+  (turn, heading) = lead_up_to(tab, each(Finish.all))
+  places = places_of_moves(tab)
+  take_turns(tab, [turn])
+  expect result_lines(tab)[0] == heading
+  expect_no_button_near(tab, places)
+  for place in places {
+    tap_again(tab, place)
+    wait(1s)
+  }
+
+  expect result_lines(tab)[0] == heading
 }
