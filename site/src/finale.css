@@ -22,6 +22,13 @@
 h2 { margin: 0; color: var(--side); font: 700 clamp(1.4rem, 4vmin, 2rem)/1.1 var(--font-heading) }
 p { margin: 0 0 4px; font-size: 0.9rem }
 
+/* A second tap on the last move mustn't dismiss the result. So its buttons come first, clear of
+   where the moves were, and its words take that place. */
+@media (max-width: 860px) {
+  .finale { align-content: start }
+  .finale > button { order: -1; margin-bottom: 32px }
+}
+
 @media (width > 860px) {
   .finale { margin: 112px 10px 60px }
   .of-game {
