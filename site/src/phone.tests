@@ -1,7 +1,8 @@
 import test_tabs { BoundingBox, BrowserTab, css, wait }
 import ./book { Puzzle, puzzle_at }
 import ./driver {
-  let_it_play, load_game, open_phone, pick_puzzle, result_lines, status, take_turns, whole_game,
+  let_it_play, load_game, open_phone, pick_puzzle, result_lines, start_game, status, take_turns,
+  whole_game,
 }
 import ./record { Setup }
 import ./samples { braking_for }
@@ -280,4 +281,13 @@ test "whatever the result, it has no button where a move's was, and stays throug
   }
 
   expect result_lines(tab)[0] == heading
+}
+
+test "a new game begins with every gate and every move on the screen" {
+  set_time_limit(120s)
+  tab = open_phone()
+  start_game(tab, ["Two players"], meadow: 2)
+  wait(1s)
+  expect tab.count(css(".gateway")) == 5
+  expect_on_phone(tab, [css(".gateway"), "Puzzles", css(".brake")])
 }
