@@ -291,3 +291,29 @@ test "a new game begins with every gate and every move on the screen" {
   expect tab.count(css(".gateway")) == 5
   expect_on_phone(tab, [css(".gateway"), "Puzzles", css(".brake")])
 }
+
+test "however a game or a puzzle is come to, it shows as on a first visit" {
+  set_time_limit(120s)
+  tab = open_phone()
+  (finish, way_in) = each(
+    (Finish.winning_bolt, "New game: Start"),
+    (Finish.winning_bolt, "This one again"),
+    (Finish.winning_bolt, "Another meadow"),
+    (Finish.winning_bolt, "Puzzles: 1. On your mark"),
+    (Finish.solving_brake, "New game: Start"),
+    (Finish.solving_brake, "Puzzles: 7. Hold your horses"),
+    (Finish.solving_brake, "Try again"),
+    (Finish.solving_brake, "Next puzzle"),
+    (Finish.solving_brake, "Back to my game"),
+  )
+  take_turns(tab, [lead_up_to(tab, finish).0])
+
+  // This leaves even the topmost button in reach, so that tapping it doesn't scroll back.
+  tab.scroll_by(css(".stage"), 0.0, 7.0)
+  wait(1s)
+  expect tab.bounding_box(css("main")).y < 0.0
+  for label in way_in.split_text(": ") { tab.tap(label) }
+  wait(1s)
+  expect result_lines(tab) == [] and tab.bounding_box(css("main")).y == 0.0
+  expect_play_to_fit(tab)
+}
