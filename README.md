@@ -85,6 +85,8 @@ At 390 by 800, with a touch screen or without, the board, every move, Undo and H
 
 A result's own buttons are above where the shifts, the brakes and "Bolt" were, so a second tap on the last move leaves it showing, however soon or late that comes.
 
+Whenever a game or a puzzle begins, or you go back to your game, the page scrolls to its top, as on a first visit.
+
 Smaller phones, and phones held sideways, may need scrolling.
 
 ## The rules that it keeps
@@ -158,7 +160,7 @@ These rest on three things that are only tested: that a puzzle's goal is set up 
 - How well the page plays a game, and that it looks ahead by the rules. Any legal move would satisfy its claims. It takes a win, and shifts toward a mark. It brakes or blocks to stop a loss, though Sleepy can miss one when it plays the parents. It takes a draw when it's behind or would lose, and not when it's well ahead or can win. Its pruning is compared with a plain search, and Lively beats Sleepy in most games from either side.
 - The forecasts, such as "Moon in 2", and the warnings, which are compared with playing on.
 - That each tab keeps its own game, and that only a person changes which one a new tab opens on. Three tabs are compared with a model, and three more are hidden, reloaded, closed and taken to puzzles while the page's answer is due. A browser has no lock on this storage, so if two tabs save within a few milliseconds, either may count as the later.
-- The fit on a phone, with a touch screen and without, through all 18 puzzles and a whole game, and that no result has a button where a move's was. That's in Chromium's imitation of a phone, and a real one's fonts may differ.
+- That a phone fits all 18 puzzles and a whole game, with a touch screen and without, that no result has a button where a move's was, and that each way into a game or a puzzle scrolls to the top. That's in Chromium's imitation of a phone, and a real one's fonts may differ.
 - All that the page draws and says, its animation, its keys, its buttons, and saving. The sound is run in a test, but nobody has listened to it, and no test checks that a draw has no fanfare.
 
 A game has to end, since there are only so many positions, but no claim says so. A test has Lively play itself to a draw on meadow 1366.

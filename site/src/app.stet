@@ -12,6 +12,14 @@ import ./scoreboard { LatestMoves, Scoreboard }
 import ./session
 import ./words
 
+// The button that was pressed can't do this, since a control that's been removed may not scroll.
+task scroll_to_board {
+  run while session.arrivals > 0
+  restart on session.arrivals
+
+  Window.scroll("html", 0, 0)
+}
+
 view Page() {
   var is_setting_up = false
   var shows_help = false

@@ -49,6 +49,9 @@ pub var considered: Move? = none
 
 pub var reports: List<Text> = []
 
+// How many times a game or a puzzle has been begun, or gone back to, since the page opened.
+pub var arrivals = 0
+
 // The live game is where a replay of its record would be, once what's moving has come to rest. A
 // replay is too slow to run at every frame, so this is tried as each glide begins and ends.
 tested claim if @progress == 0.0 and @attempt is none {
@@ -156,15 +159,20 @@ task resume_saved_game {
 pub fn start(new_setup: Setup) {
   resume(Record { setup: new_setup })
   save()
+  @arrivals += 1
 }
 
 pub fn start_puzzle(number: PuzzleNumber) {
   resume_attempt(Attempt(number))
   save()
+  @arrivals += 1
 }
 
 // The game hasn't changed, so it isn't saved as the latest.
-pub fn return_to_game() { resume(copy @record) }
+pub fn return_to_game() {
+  resume(copy @record)
+  @arrivals += 1
+}
 
 pub fn undo() {
   if @attempt is some(attempt) {
