@@ -1,5 +1,5 @@
-import test_tabs { open_tab }
-import ./driver { latest_moves, let_it_play, open_for_two, take_turns, whole_game }
+import test_tabs { BrowserTab, css, open_tab, wait }
+import ./driver { latest_moves, let_it_play, open_for_two, status, take_turns, whole_game }
 
 with test_tabs
 
@@ -58,4 +58,20 @@ test "a key that's held does no more than one that's tapped" {
   tapped = tab.screen()
   tab.key_repeat(key)
   expect tab.screen() == tapped
+}
+
+fn is_on_a_turns_button(tab: BrowserTab) -> Bool { tab.count(css(".tile:enabled:focus")) == 1 }
+
+test "after a move with Enter, the next turn begins on its buttons, and a held key makes no move" {
+  tab = open_for_two()
+  tab.focus("Brake the inner ring")
+  tab.key_down("enter")
+  for _ in 0..10 {
+    wait(200ms)
+    tab.key_repeat("enter")
+  }
+
+  expect status(tab) == "Your move, parents." and is_on_a_turns_button(tab)
+  expect latest_moves(tab) == ["The children braked the inner ring."]
+  expect tab.texts(css(".round b")) == ["1"] and tab.count(css(".moves button")) == 0
 }
