@@ -89,6 +89,10 @@ Whenever a game or a puzzle begins, or you go back to your game, the page scroll
 
 Smaller phones, and phones held sideways, may need scrolling.
 
+## By keyboard and screen reader
+
+After a move made with Enter or Space, the focus waits on the line that says whose turn it is. When a person's next turn begins, it goes to the first of that turn's buttons that can be pressed, unless it's been put elsewhere meanwhile. A result takes the focus instead. A held key makes only one move.
+
 ## The rules that it keeps
 
 **Proved,** for calls that return. That the code doesn't panic is only tested.
@@ -175,7 +179,7 @@ It's all in site/src.
 | The puzzles' rules | goal, solver, book, attempt and stars |
 | The page's play | timetable has the rings' repeating alignments, and planner searches by them |
 | Positions, words and tunes, as plain functions | pose, motion, words and tunes |
-| The game or puzzle in progress | record, session, trophies, keys and organ |
+| The game or puzzle in progress | record, session, trophies, keys, focus and organ |
 | The picture | board, scenery, platform, figures and previews |
 | The rest of the page | app, controls, scoreboard, new_game, puzzles, finale and help |
 

@@ -33,7 +33,7 @@ header p { margin: 2px 0 0; color: #bfcbdc; font-size: 0.9rem }
   color: var(--ink);
 }
 
-.prompt { margin: 0; font: 700 1.3rem/1.25 var(--font-heading); text-align: center }
+.prompt { margin: 0; outline: none; font: 700 1.3rem/1.25 var(--font-heading); text-align: center }
 
 /* This hangs over the awning, so that it moves no button, even on a phone. */
 .repeat {

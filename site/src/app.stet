@@ -47,7 +47,7 @@ view Page() {
         </p>
       }
       <Scoreboard/>
-      <p class="prompt" role="status">{prompt()}</p>
+      <p id="prompt" class="prompt" role="status" tabindex="-1">{prompt()}</p>
       <Controls/>
       <LatestMoves/>
     </div>

@@ -2,6 +2,7 @@
 import icons { Icon }
 import ./carousel { Ring, Way }
 import ./figures { WoodenHorse }
+import ./focus
 import ./game { Move }
 import ./herd { Horse }
 import ./session
@@ -93,14 +94,29 @@ view HorseMoves(horse: Horse) {
 }
 
 view MoveButton(move: Move, outlook: Str, children: view(), ...button) {
+  var is_pointed_at = false
+
+  // A screen reader may pass Enter on as a click, but then no pointer is on the button.
+  fn press(click: PointerEvent) {
+    is_by_pointer = click.click_count > 0 and (click.touch or @is_pointed_at)
+    if not is_by_pointer { focus.wait_on_prompt() }
+    session.play(move)
+  }
+
   <button
     class="tile"
     class.hinted={session.hint == move}
     aria-description={outlook}
     disabled={not session.can_play(move)}
-    on.click={session.play(move)}
-    on.pointerenter={session.consider(move)}
-    on.pointerleave={session.consider(none)}
+    on.click={press(event)}
+    on.pointerenter={
+      @is_pointed_at = true
+      session.consider(move)
+    }
+    on.pointerleave={
+      @is_pointed_at = false
+      session.consider(none)
+    }
     on.focus={session.consider(move)}
     on.blur={session.consider(none)}
     ...
