@@ -91,6 +91,11 @@ Smaller phones, and phones held sideways, may need scrolling.
 
 ## By keyboard and screen reader
 
+In games and puzzles, the board is followed by "The board in words", which can't be seen. A screen reader reads it on request, and not after every move. It has two lists, each under a heading:
+
+- **The horses** gives each of the eight its side, and its place and forecast in the words of its button. A grazing horse has its seat too, as in "The parents' Duke: In the meadow. Back in 2. Its seat is on the outer ring at 9 o'clock".
+- **The marks** has every mark of each open gate, as in "Sun mark: On the middle ring at 4 o'clock".
+
 After a move made with Enter or Space, the focus waits on the line that says whose turn it is. When a person's next turn begins, it goes to the first of that turn's buttons that can be pressed, unless it's been put elsewhere meanwhile. A result takes the focus instead. A held key makes only one move.
 
 ## The rules that it keeps
@@ -165,6 +170,7 @@ These rest on three things that are only tested: that a puzzle's goal is set up 
 - The forecasts, such as "Moon in 2", and the warnings, which are compared with playing on.
 - That each tab keeps its own game, and that only a person changes which one a new tab opens on. Three tabs are compared with a model, and three more are hidden, reloaded, closed and taken to puzzles while the page's answer is due. A browser has no lock on this storage, so if two tabs save within a few milliseconds, either may count as the later.
 - That a phone fits all 18 puzzles and a whole game, with a touch screen and without, that no result has a button where a move's was, and that each way into a game or a puzzle scrolls to the top. That's in Chromium's imitation of a phone, and a real one's fonts may differ.
+- The board in words, which is compared with the buttons and the picture all through random games, and where the focus goes. Nobody has tried them with a real screen reader.
 - All that the page draws and says, its animation, its keys, its buttons, and saving. The sound is run in a test, but nobody has listened to it, and no test checks that a draw has no fanfare.
 
 A game has to end, since there are only so many positions, but no claim says so. A test has Lively play itself to a draw on meadow 1366.
@@ -181,7 +187,7 @@ It's all in site/src.
 | Positions, words and tunes, as plain functions | pose, motion, words and tunes |
 | The game or puzzle in progress | record, session, trophies, keys, focus and organ |
 | The picture | board, scenery, platform, figures and previews |
-| The rest of the page | app, controls, scoreboard, new_game, puzzles, finale and help |
+| The rest of the page | app, controls, narration, scoreboard, new_game, puzzles, finale and help |
 
 A saved game is a meadow's number, any head start and a list of moves. So a change to deal.stet or head_start.stet changes the start of a saved game, which then keeps its moves up to the first that's no longer allowed. A checksum in deal.tests, or head_start.tests, notices such a change. Most page tests play on meadow 1, which driver.tests describes.
 

@@ -5,6 +5,7 @@ import ./controls { Controls }
 import ./finale { Finale, PuzzleFinale }
 import ./help { Help }
 import ./keys
+import ./narration { Narration }
 import ./new_game { NewGame }
 import ./organ
 import ./puzzles { Book, PuzzleHeading }
@@ -34,7 +35,7 @@ view Page() {
         <p>"The first to get three horses through the gates wins."</p>
       }
     </header>
-    <div class="stage"><Board/></div>
+    <div class="stage"><Board/><Narration/></div>
     if session.puzzle is some(number) and session.verdict is some(verdict) {
       <PuzzleFinale number={number} verdict={verdict}/>
     } else if session.is_over {

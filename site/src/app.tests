@@ -1,8 +1,8 @@
 import sim { always }
 import test_tabs { css, open_tab, role, wait }
 import ./driver {
-  latest_moves, let_it_play, open_after, open_for_two, position, result_lines,
-  seen_twice, shown_tip, start_game, status, take_turns, whole_game,
+  latest_moves, let_it_play, open_after, open_for_two, position, result_lines, seen_twice,
+  shown_tip, start_game, status, take_turns, whole_game,
 }
 import ./samples { braking_for }
 

@@ -1,5 +1,5 @@
 // Puts the whole picture together. All that can be clicked here also has a button in controls.stet,
-// which is what a keyboard or a screen reader uses.
+// which is what a keyboard or a screen reader uses, and narration.stet says what it shows.
 import ./carousel { all_stalls }
 import ./figures { Emblem, WoodenHorse }
 import ./gallop { gate_from }

@@ -54,20 +54,18 @@ pub view Controls() {
 }
 
 view HorseButton(horse: Horse) {
-  live outlook = words.outlook(session.game, horse)
-
   <button
     class="tile mount side-{horse.side.name}"
     class.ready={session.is_ready(horse)}
     aria-label={horse.title}
-    aria-description="{words.whereabouts(session.game, horse)}. {@outlook}"
+    aria-description={words.description(session.game, horse)}
     aria-pressed={session.chosen == horse}
     disabled={not session.can_choose(horse)}
     on.click={session.choose(horse)}
   >
     <svg viewBox="-38 -29 72 54" aria-hidden="true"><WoodenHorse horse={horse}/></svg>
     <b>{horse.title}</b>
-    <small>{@outlook}</small>
+    <small>{words.outlook(session.game, horse)}</small>
   </button>
 }
 

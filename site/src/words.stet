@@ -1,9 +1,10 @@
 // What the page says about horses, rings and moves.
-import ./carousel { Ring, Way }
+import ./carousel { Ring, Stall, Way, all_stalls }
 import ./gallop { Ending, gate_from }
 import ./game { Game, Move }
 import ./goal { Goal, Verdict }
 import ./herd { Horse, Side }
+import ./meadow { Gate }
 import ./timetable { next_alignment, ride_ahead }
 
 // What lies ahead for a horse that's left alone.
@@ -20,13 +21,35 @@ pub fn outlook(game: Game, horse: Horse) -> Text {
   }
 }
 
-// This is for someone who can't see the picture.
-pub fn whereabouts(game: Game, horse: Horse) -> Text {
+fn ring_and_hour(stall: Stall) -> Text {
+  "the {stall.ring.name} ring at {(stall.hour + 11) % 12 + 1} o'clock"
+}
+
+fn whereabouts(game: Game, horse: Horse) -> Text {
   match game.place(horse) {
-    :riding(stall) => "On the {stall.ring.name} ring at {(stall.hour + 11) % 12 + 1} o'clock"
+    :riding(stall) => "On {ring_and_hour(stall)}"
     :grazing(_) => "In the meadow"
     :home(gate) => "Through the {gate.title} gate"
   }
+}
+
+// These three are for someone who can't see the picture.
+pub fn description(game: Game, horse: Horse) -> Text {
+  "{whereabouts(game, horse)}. {outlook(game, horse)}"
+}
+
+pub fn horse_line(game: Game, horse: Horse) -> Text {
+  owners = if horse.side == :children { "children's" } else { "parents'" }
+  line = "The {owners} {horse.title}: {description(game, horse)}"
+  :grazing(grazing) = game.place(horse) else return line
+  "{line}. Its seat is on {ring_and_hour(grazing.seat)}"
+}
+
+pub fn mark_lines(game: Game) -> List<Text> {
+  Gate.all.filter(gate => game.is_open(gate)).flat_map(gate => {
+    marks = all_stalls.filter(stall => gate_from(game.meadow, stall) == gate)
+    marks.map(mark => "{gate.title} mark: On {ring_and_hour(mark)}")
+  })
 }
 
 pub fn shift_outlook(game: Game, horse: Horse, way: Way) -> Text {
