@@ -1,5 +1,7 @@
 # Reviews
 
+The bug below has since been fixed, and the owner has answered all six questions. README.md gives the rules as they now stand.
+
 ## 2027-01-08, a second review, at 18af97f
 
 I found no new bug. The code hasn't changed since the review below, so its bug and its questions are still open.
