@@ -2,7 +2,7 @@ import sim { always }
 import test_tabs { css, open_tab, role, wait }
 import ./driver {
   latest_moves, let_it_play, open_after, open_for_two, position, result_lines, seen_twice,
-  shown_tip, start_game, status, take_turns, whole_game,
+  shown_round, shown_tip, start_game, status, take_turns, whole_game,
 }
 import ./samples { braking_for }
 
@@ -43,7 +43,7 @@ test "the rings turn once both sides have moved, apart from one that's braked" {
   expect position(tab, ".horse-maple") == (0, 160)
   expect position(tab, ".horse-toffee") == (91, -53)
   expect latest_moves(tab) == ["Dot shifted outward.", "The parents braked the inner ring."]
-  expect tab.texts(css(".round b")) == ["2"] and tab.is_disabled("Brake the inner ring")
+  expect shown_round(tab) == 2 and tab.is_disabled("Brake the inner ring")
 }
 
 test "a whole game, with the sound on" {
@@ -132,7 +132,7 @@ test "there's no warning of a seat that's due on a mark with another horse in it
     :bolt(:dot), :shift(:major, :outward),
     :brake(:middle),
   ])
-  expect status(tab) == "Your move, parents." and tab.texts(css(".round b")) == ["4"]
+  expect status(tab) == "Your move, parents." and shown_round(tab) == 4
   expect shown_tip(tab) == "Steer a horse onto a colored mark, then bolt through that mark's gate."
 }
 
@@ -200,5 +200,5 @@ test "the word of a repeat stays all through its round, beside the tip" {
 
   expect status(tab) == "The rings turn…"
   wait(2s)
-  expect tab.texts(css(".round b")) == ["27"] and not tab.is_visible(seen_twice)
+  expect shown_round(tab) == 27 and not tab.is_visible(seen_twice)
 }

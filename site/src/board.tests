@@ -1,7 +1,8 @@
 import math { pi }
 import test_tabs { BrowserTab, css, open_tab, wait }
 import ./driver {
-  latest_moves, let_it_play, open_for_two, position, start_game, take_turns, whole_game,
+  latest_moves, let_it_play, open_for_two, position, shown_round, start_game, take_turns,
+  whole_game,
 }
 
 with test_tabs
@@ -159,7 +160,7 @@ test "whatever the two moves are, no floor ever slides under a horse or an empty
     }
   }
 
-  expect tab.texts(css(".round b")) == ["2"]
+  expect shown_round(tab) == 2
 }
 
 test "the word Bolt can be clicked where it overlaps a grazing horse" {

@@ -5,14 +5,20 @@
 //     middle  -3    Sun 4, Moon 11                 Dot 3, Maple 9
 //     outer   -1    Clover 0, Heart 6, Star 8      Pip 4, Duke 10
 import json
-import test_tabs { BrowserTab, css, open_blank_tab, open_tab, role, wait }
+import test_tabs { BrowserTab, TabStorageArea, css, open_blank_tab, open_tab, role, wait }
 import ./game { Move }
 import ./record { Record, Setup }
 
 pub fn status(tab: BrowserTab) -> Text { tab.texts(css(".prompt")).join("") }
 pub fn shown_tip(tab: BrowserTab) -> Text { tab.texts(css(".moves p")).join("") }
+pub fn setup_line(tab: BrowserTab) -> Text { tab.texts(css(".setup")).join("") }
 pub fn latest_moves(tab: BrowserTab) -> List<Text> { tab.texts(css("[role=log] li")) }
 pub fn result_lines(tab: BrowserTab) -> List<Text> { tab.texts(css(".finale h2, .finale p")) }
+
+pub fn shown_round(tab: BrowserTab) -> Int {
+  [round] = tab.texts(css(".round b")) else panic("the page doesn't show one round")
+  round.to_int() else panic("{round}")
+}
 
 // What a horse's button says of where it is, and of what lies ahead.
 pub fn described(tab: BrowserTab, horse: Str) -> Text {
@@ -44,14 +50,6 @@ pub fn open_for_two() -> BrowserTab {
   tab
 }
 
-// Opens the page on a saved game for two, unless the setup says otherwise.
-pub fn open_after(moves: [Move], setup: Setup = Setup { page_side: none }) -> BrowserTab {
-  tab = open_blank_tab()
-  tab.store(:local, "game", json.encode(Record { setup, moves }))
-  tab.visit("/")
-  tab
-}
-
 // The phone that the page is promised to fit.
 pub fn open_phone(has_touch: Bool = true) -> BrowserTab {
   tab = open_blank_tab()
@@ -63,8 +61,20 @@ pub fn open_phone(has_touch: Bool = true) -> BrowserTab {
 
 // As `open_after` does, but in a tab that's already open.
 pub fn load_game(tab: BrowserTab, moves: [Move], setup: Setup = Setup { page_side: none }) {
-  tab.store(:session, "game", json.encode(Record { setup, moves }))
-  tab.reload()
+  plant_save(tab, :session, "game", json.encode(Record { setup, moves }))
+}
+
+// Loads the page, with this text waiting in its storage.
+pub fn plant_save(tab: BrowserTab, area: TabStorageArea, key: Str, text: Str) {
+  tab.store(area, key, text)
+  tab.visit("/")
+}
+
+// Opens the page on a saved game for two, unless the setup says otherwise.
+pub fn open_after(moves: [Move], setup: Setup = Setup { page_side: none }) -> BrowserTab {
+  tab = open_blank_tab()
+  plant_save(tab, :local, "game", json.encode(Record { setup, moves }))
+  tab
 }
 
 pub fn click_move(tab: BrowserTab, move: Move) {

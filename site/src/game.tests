@@ -1,10 +1,5 @@
-import ./geometry { Point }
 import ./samples {
-  braking_for, game_after, game_with, inner, middle, outer, square_meadow, standoff,
-}
-
-fn grazing_at(x: Int, y: Int, from: Stall = inner(0)) -> Place {
-  :grazing(Grazing { seat: from, spot: Point { x, y }, rounds_left: 3 })
+  braking_for, game_after, game_with, grazing_at, inner, middle, outer, square_meadow, standoff,
 }
 
 test "a game can't start with two horses in a stall" {
@@ -40,7 +35,7 @@ test "a horse that falls short grazes, and is in the way" {
   var game = game_with([(:pip, :riding(inner(11))), (:duke, :riding(outer(0)))])
   expect game.preview(:duke)?.ending == :through(:sun)
   expect game.play(:bolt(:pip))
-  expect game.place(:pip) == grazing_at(189, -231, from: inner(11))
+  expect game.place(:pip) == grazing_at(189, -231, seat: inner(11))
 
   // Duke would have to land on the carousel, so he can't bolt at all.
   expect not game.play(:bolt(:duke))
@@ -49,7 +44,7 @@ test "a horse that falls short grazes, and is in the way" {
 test "a horse pulls up short of one that's farther out" {
   var game = game_with([(:pip, :riding(outer(0))), (:duke, grazing_at(320, -214))])
   expect game.play(:bolt(:pip))
-  expect game.place(:pip) == grazing_at(240, -214, from: outer(0))
+  expect game.place(:pip) == grazing_at(240, -214, seat: outer(0))
 }
 
 test "the third horse through wins, and nobody moves after that" {
@@ -105,7 +100,7 @@ test "a grazing horse waits while its stall is taken" {
 }
 
 test "of two horses that are due back at one stall, only one gets it" {
-  due = Place.grazing(Grazing { seat: inner(0), spot: Point { x: 106, y: 280 }, rounds_left: 1 })
+  due = grazing_at(106, 280, rounds_left: 1)
   var game = game_with([(:pip, due), (:duke, due)])
   play_round(edit game, :brake(:outer), :brake(:outer))
   expect game.stall(:pip) == inner(3) and game.place(:duke) is :grazing(_)

@@ -36,7 +36,7 @@ test "a game of 2000 rounds has a shallow tree, so the planner stays quick" {
   var game = deal(meadow), rng = random.new(meadow)
   while game.round <= 2000 {
     moves = game.legal_moves().filter(move => move is not :bolt(_))
-    game = game.at_next_turn(moves[rng.below(moves.size)])
+    game = game.at_next_turn(rng.choice(moves) else never)
   }
 
   expect depth(game.history.root) <= 40

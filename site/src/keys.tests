@@ -1,8 +1,8 @@
 import random
 import test_tabs { BrowserTab, becomes_true, css, open_tab, wait }
 import ./driver {
-  latest_moves, let_it_play, open_after, open_for_two, pick_puzzle, result_lines, status,
-  take_turns, whole_game,
+  latest_moves, let_it_play, open_after, open_for_two, pick_puzzle, result_lines, shown_round,
+  status, take_turns, whole_game,
 }
 import ./herd { Side }
 import ./record { Setup }
@@ -79,7 +79,7 @@ test "after a move with Enter, the next turn begins on its buttons, and a held k
 
   expect status(tab) == "Your move, parents." and is_on_a_turns_button(tab)
   expect latest_moves(tab) == ["The children braked the inner ring."]
-  expect tab.texts(css(".round b")) == ["1"] and tab.count(css(".moves button")) == 0
+  expect shown_round(tab) == 1 and tab.count(css(".moves button")) == 0
 }
 
 test "whatever move is made with Enter, the focus is on a button that can be pressed next" {
@@ -132,7 +132,7 @@ test "a focus that's put elsewhere during the move stays there" {
   }
 
   let_it_play(tab)
-  expect tab.texts(css(".round b")) == ["2"] and not is_on_a_turns_button(tab)
+  expect shown_round(tab) == 2 and not is_on_a_turns_button(tab)
   if elsewhere == "a button" { expect tab.is_focused("Sound") }
   if elsewhere == "a dialog" { expect tab.is_focused(css(".help h2")) }
 }

@@ -7,6 +7,7 @@ import ./driver {
 import ./deal { deal }
 import ./pose { on_clock, stall_spot }
 import ./record { Setup }
+import ./samples { random_move }
 
 with test_tabs
 
@@ -94,8 +95,7 @@ test "all through a game, the words agree with the buttons and the picture" {
       expect tab.count(css(".gate-{gate} .mark[transform='{spot.translation()}']")) == 1
     }
 
-    moves = game.legal_moves()
-    move = moves[rng.below(moves.size)]
+    move = random_move(game, edit rng)
     click_move(tab, move)
     let_it_play(tab)
     game = game.at_next_turn(move)

@@ -1,13 +1,11 @@
 // Games that begin with a head start, as a person sets them up and plays them.
 import test_tabs { BrowserTab, css, open_tab, role }
 import ./driver {
-  described, latest_moves, let_it_play, pick_puzzle, position, result_lines, shown_tip, start_game,
-  status, take_turns,
+  described, latest_moves, let_it_play, pick_puzzle, position, result_lines, setup_line,
+  shown_round, shown_tip, start_game, status, take_turns,
 }
 
 with test_tabs
-
-fn setup_line(tab: BrowserTab) -> Text { tab.texts(css(".setup")).join("") }
 
 // The form has to be open.
 fn chosen_head_start(tab: BrowserTab) -> List<Text> {
@@ -27,7 +25,7 @@ fn expect_children_ahead(tab: BrowserTab) {
 
   // These are 8 and 4 o'clock on the inner ring.
   expect position(tab, ".horse-major") == (-91, 53) and position(tab, ".horse-velvet") == (91, 53)
-  expect status(tab) == "Your move, children." and tab.texts(css(".round b")) == ["1"]
+  expect status(tab) == "Your move, children." and shown_round(tab) == 1
   expect latest_moves(tab) == [] and tab.is_disabled("Undo")
   expect setup_line(tab) == "Meadow 1, for two players, with a head start for the children"
 }
@@ -121,7 +119,7 @@ test "a horse that begins on a mark can bolt in round 1, and Hint knows it" {
   let_it_play(tab)
   expect latest_moves(tab).size == 1 and tab.is_disabled("Undo")
   expect described(tab, "Velvet") == "On the middle ring at 4 o'clock. Sun now!"
-  expect tab.texts(css(".round b")) == ["1"]
+  expect shown_round(tab) == 1
   tab.click("Hint")
   expect status(tab) == "Try letting Velvet bolt."
   take_turns(tab, ["Bolt"])

@@ -1,8 +1,8 @@
 import test_tabs { BoundingBox, BrowserTab, css, wait }
 import ./book { Puzzle, puzzle_at }
 import ./driver {
-  let_it_play, load_game, open_phone, pick_puzzle, result_lines, start_game, status, take_turns,
-  whole_game,
+  let_it_play, load_game, open_phone, pick_puzzle, result_lines, shown_round, start_game, status,
+  take_turns, whole_game,
 }
 import ./record { Setup }
 import ./samples { braking_for }
@@ -223,7 +223,7 @@ test "a second tap on the winning Bolt leaves the win to be seen and undone" {
 
   expect result_lines(tab) == ["Hooray for the children!", "3 gates to 2, in 6 rounds."]
   tab.tap("Undo")
-  expect status(tab) == "Your move, children." and tab.texts(css(".round b")) == ["6"]
+  expect status(tab) == "Your move, children." and shown_round(tab) == 6
 }
 
 test "a second tap on Bolt leaves a puzzle's result showing" {

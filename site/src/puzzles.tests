@@ -3,8 +3,8 @@ import random
 import test_tabs { BrowserTab, css, open_blank_tab, open_tab, wait }
 import ./attempt { Attempt }
 import ./driver {
-  latest_moves, let_it_play, open_after, open_puzzle, pick_puzzle, result_lines, seen_twice,
-  shown_tip, solve_puzzle_3, start_game, status, take_turns,
+  latest_moves, let_it_play, open_after, open_puzzle, pick_puzzle, plant_save, result_lines,
+  seen_twice, shown_round, shown_tip, solve_puzzle_3, start_game, status, take_turns,
 }
 import ./samples { braking_for }
 
@@ -48,7 +48,7 @@ test "puzzle 7 is solved once the page has answered, and nobody moves after that
   wait(1900ms)
   expect status(tab) == "The children take their turn…" and result_lines(tab) == []
   let_it_play(tab)
-  expect status(tab) == "Solved!" and tab.texts(css(".round b")) == ["3"]
+  expect status(tab) == "Solved!" and shown_round(tab) == 3
   expect tab.texts(css("[role=log] .side-parents")) == ["The parents braked the middle ring."]
   expect tab.count(css(".choosable, .moving, .tile:not([disabled])")) == 0
     and tab.is_disabled("Hint")
@@ -109,11 +109,11 @@ test "the game waits, with its Undo and its count toward a draw, and a new tab o
   tab.reload()
   expect tab.is_visible("7. Hold your horses") and open_tab("/").screen() == game
   tab.click("Back to my game")
-  expect tab.texts(css(".round b")) == ["26"] and tab.is_visible(seen_twice)
+  expect shown_round(tab) == 26 and tab.is_visible(seen_twice)
   tab.reload()
   expect tab.screen() == game
   tab.click("Undo")
-  expect tab.texts(css(".round b")) == ["25"] and status(tab) == "Your move, parents."
+  expect shown_round(tab) == 25 and status(tab) == "Your move, parents."
 }
 
 test "an answer that's due in the game doesn't land in a puzzle, and comes once afterward" {
@@ -133,7 +133,7 @@ test "an answer that's due in the game doesn't land in a puzzle, and comes once 
   expect latest_moves(tab) == ["Dot bolted, and stopped at the fence."]
   let_it_play(tab)
   expect latest_moves(tab).size == 2 and latest_moves(tab)[0].starts_with("Dot bolted")
-  expect status(tab) == "Your move, children." and tab.texts(css(".round b")) == ["2"]
+  expect status(tab) == "Your move, children." and shown_round(tab) == 2
 }
 
 test "a new game leaves the puzzle, and starts from the game's own choices" {
@@ -159,11 +159,9 @@ test "a reload keeps a puzzle's move, and the page still answers it" {
 
 test "a damaged try gives the game, and one with a move that isn't allowed is cut there" {
   tab = open_blank_tab()
-  tab.store(:session, "puzzle", each("neigh", `{"puzzle":19,"moves":[],"had_help":false}`))
-  tab.visit("/")
+  plant_save(tab, :session, "puzzle", each("neigh", `{"puzzle":19,"moves":[],"had_help":false}`))
   expect tab.is_visible("Meadow 1, against a sleepy page")
-  tab.store(:session, "puzzle", json.encode(Attempt { ..Attempt(3), moves: [:bolt(:duke)] }))
-  tab.reload()
+  plant_save(tab, :session, "puzzle", json.encode(Attempt { ..Attempt(3), moves: [:bolt(:duke)] }))
   expect tab.is_visible("3. Two chances") and tab.is_disabled("Undo")
 }
 

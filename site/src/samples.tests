@@ -1,10 +1,11 @@
 // A meadow that's simple enough to work out by hand. Its fence is centered 100 to the right of the
 // hub, and each gate is at the end of a lane that's level or upright.
+import random { Rng }
 import ./carousel { Hour, Stall }
 import ./deal { MeadowNumber, deal }
 import ./game { Game, Move }
 import ./geometry { Point }
-import ./herd { Horse, Place, Places }
+import ./herd { Grazing, Horse, Place, Places }
 import ./meadow { Meadow }
 
 pub const square_meadow = Meadow {
@@ -22,6 +23,10 @@ pub const square_meadow = Meadow {
 pub fn inner(hour: Hour) -> Stall { Stall { ring: :inner, hour } }
 pub fn middle(hour: Hour) -> Stall { Stall { ring: :middle, hour } }
 pub fn outer(hour: Hour) -> Stall { Stall { ring: :outer, hour } }
+
+pub fn grazing_at(x: Int, y: Int, seat: Stall = inner(0), rounds_left: Int = 3) -> Place {
+  :grazing(Grazing { seat, spot: Point { x, y }, rounds_left })
+}
 
 // A game on that meadow. A horse that isn't listed rides the middle ring, from hour 4 for Pip to
 // hour 11 for Velvet.
@@ -47,6 +52,10 @@ pub fn game_after(number: MeadowNumber, moves: [Move]) -> Game {
   var game = deal(number)
   for move in moves { game = game.at_next_turn(move) }
   game
+}
+
+pub fn random_move(game: Game, edit rng: Rng) -> Move {
+  rng.choice(game.legal_moves()) else panic("the game is over")
 }
 
 // Both sides brake the inner ring in odd rounds, and the middle ring in even ones. On meadow 1,

@@ -2,14 +2,15 @@ import json
 import random
 import test_tabs { BrowserTab, TabStorageArea, css, open_blank_tab, open_tab, role, wait }
 import ./driver {
-  click_move, described, latest_moves, let_it_play, open_after, open_for_two, pick_puzzle, position,
-  result_lines, seen_twice, start_game, status, take_turns, whole_game,
+  click_move, described, latest_moves, let_it_play, open_after, open_for_two, pick_puzzle,
+  plant_save, position, result_lines, seen_twice, setup_line, shown_round, start_game, status,
+  take_turns, whole_game,
 }
 import ./carousel { Ring }
 import ./deal { deal }
 import ./planner { Skill }
 import ./pose { pose_of }
-import ./samples { braking_for, standoff }
+import ./samples { braking_for, random_move, standoff }
 
 with test_tabs
 
@@ -20,7 +21,7 @@ test "the page answers a move, and its horses can't be touched meanwhile" {
   expect status(tab) == "The parents take their turn…" and tab.count(css(".choosable")) == 0
   expect tab.is_disabled("Brake the outer ring") and latest_moves(tab).size == 1
   let_it_play(tab)
-  expect status(tab) == "Your move, children." and tab.texts(css(".round b")) == ["2"]
+  expect status(tab) == "Your move, children." and shown_round(tab) == 2
 }
 
 test "the page opens as the children, and beats parents who only brake" {
@@ -91,7 +92,7 @@ test "a reload in the middle of a gallop keeps the move, and the page still answ
   wait(300ms)
   tab.reload()
   let_it_play(tab)
-  expect position(tab, ".horse-dot") == (160, -280) and tab.texts(css(".round b")) == ["2"]
+  expect position(tab, ".horse-dot") == (160, -280) and shown_round(tab) == 2
   tab.click("Undo")
   tab.reload()
   expect latest_moves(tab) == []
@@ -112,8 +113,7 @@ test "two tabs keep their own games, and a third opens on the later one" {
 // The save is tried both as the latest game and as this tab's own.
 fn open_with_save(text: Str) -> BrowserTab {
   tab = open_blank_tab()
-  tab.store(each(TabStorageArea.local, TabStorageArea.session), "game", text)
-  tab.visit("/")
+  plant_save(tab, each(TabStorageArea.local, TabStorageArea.session), "game", text)
   tab
 }
 
@@ -127,7 +127,7 @@ test "a game that was saved before there were head starts opens without one" {
     `{"setup":{"meadow":1,"page_side":null,"skill":"sleepy"},`
       + `"moves":[{"shift":["toffee","outward"]},{"shift":["velvet","outward"]}]}`
   )
-  expect tab.texts(css(".round b, .setup")) == ["2", "Meadow 1, for two players"]
+  expect shown_round(tab) == 2 and setup_line(tab) == "Meadow 1, for two players"
   expect described(tab, "Toffee") == "On the middle ring at 11 o'clock. Moon now!"
   expect described(tab, "Comet") == "On the inner ring at 12 o'clock. No mark"
 }
@@ -165,7 +165,7 @@ test "the page plays with the skill that was chosen" {
 test "a save is cut at a move that isn't allowed, and play goes on from there" {
   moves = List.filled(4, Move.brake(:inner))
   tab = open_with_save(json.encode(Record { setup: Setup { page_side: none }, moves }))
-  expect status(tab) == "Your move, children." and tab.texts(css(".round b")) == ["2"]
+  expect status(tab) == "Your move, children." and shown_round(tab) == 2
   take_turns(tab, ["Brake the outer ring"])
   tab.reload()
   expect latest_moves(tab)
@@ -180,7 +180,7 @@ fn expect_to_show(tab: BrowserTab, expected: Game) {
 
   side = expected.mover() else panic("the game is over")
   expect status(tab) == "Your move, {side.name}."
-  expect tab.texts(css(".round b")) == ["{expected.round}"]
+  expect shown_round(tab) == expected.round
   expect tab.texts(css(".brake small")) == Ring.all.map(ring => words.ring_outlook(expected, ring))
   expect tab.texts(css(".mount small"))
     == side.horses().map(horse => words.outlook(expected, horse))
@@ -198,8 +198,7 @@ test "the live game, Undo and a reload all give the position that the rules do" 
   tab.set_frame_rate(5)
   var expected = deal(meadow)
   for _ in 0..20 {
-    moves = expected.legal_moves()
-    move = moves[rng.below(moves.size)]
+    move = random_move(expected, edit rng)
     click_move(tab, move)
     wait(100ms * rng.below(27))
     reaction = Reaction.all[rng.below(3)]
@@ -217,7 +216,7 @@ test "the rings don't turn after the parents' winning move, live or on a reload"
     if status(tab) != "Your move, children." { break }
     take_turns(tab, [if round % 2 == 0 { "Brake the inner ring" } else { "Brake the middle ring" }])
     has_won = status(tab) == "The parents win!"
-    expect tab.texts(css(".round b")) == ["{if has_won { round + 1 } else { round + 2 }}"]
+    expect shown_round(tab) == if has_won { round + 1 } else { round + 2 }
   }
 
   expect status(tab) == "The parents win!"
@@ -231,7 +230,7 @@ test "a game outlasts a reload, though another tab has started a new one" {
   take_turns(first, ["Brake the inner ring"])
   start_game(open_tab("/"), ["Two players"], meadow: 7)
   first.reload()
-  expect first.texts(css(".round b, .setup")) == ["2", "Meadow 1, against a sleepy page"]
+  expect shown_round(first) == 2 and setup_line(first) == "Meadow 1, against a sleepy page"
 }
 
 // How a tab is left with the page's answer still due, and how it's come back to.
@@ -250,11 +249,11 @@ test "the page's answer in an old tab doesn't take the place of a newer game" {
   if absence == :in_a_puzzle { first.click("Back to my game") } else { first.show() }
   if absence == :hidden_and_reloaded { first.reload() }
   let_it_play(first)
-  expect first.texts(css(".round b")) == ["2"]
+  expect shown_round(first) == 2
   first.reload()
-  expect first.texts(css(".round b")) == ["2"]
+  expect shown_round(first) == 2
   third = open_tab("/")
-  expect third.texts(css(".round b")) == ["3"] and third.is_visible(role(:img, "Children: 1 of 3"))
+  expect shown_round(third) == 3 and third.is_visible(role(:img, "Children: 1 of 3"))
 
   take_turns(first, ["Brake the inner ring"])
   expect open_tab("/").screen() == first.screen()
@@ -273,7 +272,7 @@ test "a new tab opens at once on the page's answer to the latest move" {
   take_turns(first, ["Toffee: Shift outward"])
   first.close()
   second = open_tab("/")
-  expect status(second) == "Your move, children." and second.texts(css(".round b")) == ["2"]
+  expect status(second) == "Your move, children." and shown_round(second) == 2
   expect latest_moves(second) == ["Toffee shifted outward.", "Maple shifted outward."]
 }
 
@@ -290,8 +289,7 @@ test "whatever three tabs do, each keeps its own game, and a new one opens on th
     deed = Deed.all[rng.below(5)]
     match deed {
       :play => {
-        moves = records[at].replay().game.legal_moves()
-        move = moves[rng.below(moves.size)]
+        move = random_move(records[at].replay().game, edit rng)
         click_move(tabs[at], move)
         let_it_play(tabs[at])
         records[at].moves.push(move)
@@ -344,11 +342,10 @@ test "whenever the page answers, a new tab opens on the game that a person last 
     if tab.is_visible("Back to my game") { tab.click("Back to my game") }
     if rng.below(2) == 0 {
       let_it_play(tab)
-      moves = game_in(tab).replay().game.legal_moves()
       match rng.below(4) {
         0 if tab.is_enabled("Undo") => tab.click("Undo")
         1 => start_game(tab, [["Children", "Parents"][rng.below(2)]], rng.below(9999) + 1)
-        else => click_move(tab, moves[rng.below(moves.size)])
+        else => click_move(tab, random_move(game_in(tab).replay().game, edit rng))
       }
 
       (latest, author) = (game_in(tab), at)
@@ -377,7 +374,7 @@ test "whenever the page answers, a new tab opens on the game that a person last 
 }
 
 fn expect_round(tab: BrowserTab, round: Int, is_repeat: Bool) {
-  expect tab.texts(css(".round b")) == ["{round}"] and result_lines(tab) == []
+  expect shown_round(tab) == round and result_lines(tab) == []
   expect tab.is_visible(seen_twice) == is_repeat
 }
 
@@ -399,7 +396,7 @@ test "a game of nothing but brakes is drawn after 49 rounds, and a new one count
   tab = open_for_two()
   play_moves(tab, braking_for(49), first_repeat: 26)
   expect_draw(tab, "0 gates to 0, in 49 rounds.")
-  expect tab.texts(css(".round b")) == ["49"]
+  expect shown_round(tab) == 49
   tab.click("This one again")
   play_moves(tab, braking_for(3), first_repeat: 26)
 }

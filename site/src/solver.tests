@@ -2,7 +2,7 @@ import random
 import ./deal { deal }
 import ./goal { Aim }
 import ./planner { choose_move }
-import ./samples { game_with, last_gate, middle, outer }
+import ./samples { game_with, last_gate, middle, outer, random_move }
 
 const spoiled = 99
 
@@ -37,8 +37,7 @@ test "the hint and the defense agree with trying every line, all through a game"
         expect length == spoiled
       }
 
-      moves = game.legal_moves()
-      game = goal.at_next_turn(game, moves[rng.below(moves.size)])
+      game = goal.at_next_turn(game, random_move(game, edit rng))
     }
 
     start = start.at_next_turn(next)

@@ -1,21 +1,16 @@
 import random { Rng }
 import ./carousel { Stall, all_stalls }
 import ./deal { MeadowNumber, deal }
-import ./geometry { Point }
-import ./herd { Grazing, Place, Places }
+import ./herd { Place, Places }
 import ./meadow { Meadow }
-import ./samples { braking_for, game_with, inner, middle, outer }
-
-fn grazing_at(x: Int, y: Int, rounds_left: Int = 2) -> Place {
-  :grazing(Grazing { seat: inner(0), spot: Point { x, y }, rounds_left })
-}
+import ./samples { braking_for, game_with, grazing_at, inner, middle, outer, random_move }
 
 test "a horse's outlook" {
   game = game_with([
     (:dot, :riding(outer(0))),
     (:toffee, :riding(inner(2))),
     (:comet, :home(:moon)),
-    (:duke, grazing_at(0, 300)),
+    (:duke, grazing_at(0, 300, rounds_left: 2)),
     (:maple, grazing_at(300, 0, rounds_left: 0)),
   ])
   expect Horse.all[..6].map(horse => outlook(game, horse))
@@ -41,7 +36,7 @@ test "a bolt is foretold and reported by how it ends" {
   expect bolt_words(on_mark, away) == ("Sun gate!", "Pip bolted through the Sun gate!")
   expect bolt_words(on_mark, :home(:sun))
     == ("Gate is shut", "Pip bolted, but the Sun gate was shut.")
-  expect bolt_words(on_mark, grazing_at(320, -214))
+  expect bolt_words(on_mark, grazing_at(320, -214, rounds_left: 2))
     == ("Blocked", "Pip bolted, and pulled up at a grazing horse.")
   expect bolt_words(:riding(middle(9)), away)
     == ("Stops at fence", "Pip bolted, and stopped at the fence.")
@@ -49,7 +44,7 @@ test "a bolt is foretold and reported by how it ends" {
 }
 
 test "a horse on a mark isn't promised a gate while the lane is blocked" {
-  game = game_with([(:pip, :riding(outer(0))), (:duke, grazing_at(189, -231))])
+  game = game_with([(:pip, :riding(outer(0))), (:duke, grazing_at(189, -231, rounds_left: 2))])
   expect outlook(game, :pip) == "Blocked" and bolt_outlook(game, :pip) == "No room to land"
 }
 
@@ -70,9 +65,7 @@ test "the tip warns of a rival on a mark before one that's a round away" {
   expect tip(game, :children).starts_with("Look out! Maple is on the ")
 }
 
-fn away_from(seat: Stall, rounds_left: Int = 1) -> Place {
-  :grazing(Grazing { seat, spot: Point { x: 0, y: 300 }, rounds_left })
-}
+fn away_from(seat: Stall, rounds_left: Int = 1) -> Place { grazing_at(0, 300, seat, rounds_left) }
 
 const steer = "Steer a horse onto a colored mark, then bolt through that mark's gate."
 const duke_is_due = "Look out! Duke will be back on the Sun mark next round."
@@ -125,7 +118,7 @@ fn scattered(meadow: Meadow, side: Side, edit rng: Rng) -> Game {
   rng.shuffle(edit stalls)
   for at in 0..8 { places[at] = :riding(stalls[at]) }
   spot = meadow.lane(stalls[Int(side.other().horses()[rng.below(4)])]).hoofprint(6)
-  places[Int(side.horses()[0])] = grazing_at(spot.x, spot.y)
+  places[Int(side.horses()[0])] = grazing_at(spot.x, spot.y, rounds_left: 2)
   places[Int(side.horses()[1])] = :home(:sun)
   game = Game.start(meadow, places) else panic("two horses share a place")
   if side == :children { game } else { game.at_next_turn(:brake(Ring.all[rng.below(3)])) }
@@ -192,8 +185,7 @@ test "a rival never comes back on a mark while the tip says to steer" (number: M
       expect given == warning_by_playing(game, side)
     }
 
-    moves = game.legal_moves()
-    game = game.at_next_turn(moves[rng.below(moves.size)])
+    game = game.at_next_turn(random_move(game, edit rng))
   }
 }
 
