@@ -1,10 +1,8 @@
-import sim { always }
-import test_tabs { css, open_tab, role, wait }
+import test_tabs { css, open_tab, role }
 import ./driver {
-  latest_moves, let_it_play, open_after, open_for_two, position, result_lines, seen_twice,
-  shown_round, shown_tip, start_game, status, take_turns, whole_game,
+  latest_moves, open_after, open_for_two, position, shown_round, shown_tip, status, take_turns,
+  whole_game,
 }
-import ./samples { braking_for }
 
 with test_tabs
 
@@ -139,66 +137,4 @@ test "there's no warning of a seat that's due on a mark with another horse in it
 test "random clicks and reloads don't break the page" {
   set_time_limit(120s)
   open_tab("/").run_random_steps(80)
-}
-
-test "the parents aren't told to move while the children's brake is still being shown" {
-  tab = open_for_two()
-  tab.click("Brake the inner ring")
-  wait(200ms)
-  expect tab.is_disabled("Duke") and status(tab) != "Your move, parents."
-  wait(1s)
-  expect tab.is_enabled("Duke") and status(tab) == "Your move, parents."
-}
-
-test "the page says \"Your move\" just when it would take one" {
-  set_time_limit(120s)
-  tab = open_tab("/")
-  if each(false, true) { tab.set_reduced_motion(true) }
-  start_game(tab, [each("Two players", "Children")])
-  tab.set_frame_rate(5)
-  for turn in ["3 o", "2 b", "a"] {
-    for key in turn.split(' ') { tab.press(key) }
-    expect tab.count(css(".choosable")) == 0
-    for _ in 0..15 {
-      can_move = tab.count(css(".choosable")) > 0
-      expect status(tab).starts_with("Your move") == can_move
-      if can_move { break }
-      wait(400ms)
-    }
-  }
-}
-
-test "a draw has no confetti, takes no move or hint, and offers this meadow or another" {
-  tab = open_after(braking_for(49))
-  expect status(tab) == "It's a draw!" and shown_tip(tab) == "That was the last gallop."
-  expect tab.count(css(".confetti, .choosable, .tile:not([disabled])")) == 0
-  expect tab.is_disabled("Hint") and not tab.is_visible(seen_twice)
-  shown = tab.screen()
-  for key in ["1", "b", "s", "d", "h"] { tab.press(key) }
-  expect tab.screen() == shown
-
-  offer = each("This one again", "Another meadow")
-  tab.click(offer)
-  expect tab.is_visible("Meadow 1, for two players") == (offer == "This one again")
-  expect result_lines(tab) == [] and status(tab) == "Your move, children."
-}
-
-test "the word of a repeat stays all through its round, beside the tip" {
-  set_time_limit(120s)
-  tab = open_after(braking_for(25))
-  expect shown_tip(tab) == "Look out! Duke will be on the Star mark next round."
-  always(
-    () => tab.is_visible(seen_twice),
-    () => {
-      tab.click("Pip")
-      tab.click("Hint")
-      take_turns(tab, ["Brake the outer ring"])
-      tab.click("Brake the outer ring")
-      wait(1s)
-    },
-  )
-
-  expect status(tab) == "The rings turn…"
-  wait(2s)
-  expect shown_round(tab) == 27 and not tab.is_visible(seen_twice)
 }

@@ -6,8 +6,12 @@
 //     outer   -1    Clover 0, Heart 6, Star 8      Pip 4, Duke 10
 import json
 import test_tabs { BrowserTab, TabStorageArea, css, open_blank_tab, open_tab, role, wait }
-import ./game { Move }
+import ./carousel { Ring }
+import ./game { Game, Move }
+import ./herd { Horse }
+import ./pose { pose_of }
 import ./record { Record, Setup }
+import ./words
 
 pub fn status(tab: BrowserTab) -> Text { tab.texts(css(".prompt")).join("") }
 pub fn shown_tip(tab: BrowserTab) -> Text { tab.texts(css(".moves p")).join("") }
@@ -132,3 +136,20 @@ pub fn solve_puzzle_3(tab: BrowserTab) {
   take_turns(tab, [if was_braked { "Toffee: Bolt" } else { "Comet: Bolt" }])
   expect status(tab) == "Solved!"
 }
+
+pub fn expect_to_show(tab: BrowserTab, expected: Game) {
+  for horse in Horse.all {
+    transform = tab.attribute(css(".horse-{horse.name}"), "transform")
+    expect transform == "{pose_of(expected, horse).spot.translation()} scale(1.00)"
+  }
+
+  side = expected.mover() else panic("the game is over")
+  expect status(tab) == "Your move, {side.name}."
+  expect shown_round(tab) == expected.round
+  expect tab.texts(css(".brake small")) == Ring.all.map(ring => words.ring_outlook(expected, ring))
+  expect tab.texts(css(".mount small"))
+    == side.horses().map(horse => words.outlook(expected, horse))
+}
+
+// What a person does while their move is being shown.
+pub type Reaction = watch | reload | undo
