@@ -48,6 +48,12 @@ pub fn start_game(tab: BrowserTab, choices: [Str], meadow: Int = 1) {
   tab.click("Start")
 }
 
+// The form has to be open.
+pub fn chosen_head_start(tab: BrowserTab) -> List<Text> {
+  labels: List<Text> = ["Nobody", "The children", "The parents"]
+  labels.filter(label => tab.is_checked(role(:radio, label)))
+}
+
 pub fn open_for_two() -> BrowserTab {
   tab = open_tab("/")
   start_game(tab, ["Two players"])

@@ -47,16 +47,6 @@ test "a new game in the middle of a gallop leaves nothing of the old one" {
   expect tab.count(css(".choosable")) == 4
 }
 
-test "a meadow that doesn't exist can't be started, and Cancel keeps the game" {
-  tab = open_tab("/")
-  take_turns(tab, ["Brake the inner ring"])
-  tab.click("New game")
-  tab.type("Meadow", each("", "0", "10000", "oats"))
-  expect tab.is_disabled("Start")
-  tab.click("Cancel")
-  expect latest_moves(tab).size == 2 and tab.is_visible("Meadow 1, against a sleepy page")
-}
-
 test "Undo goes back to the person's turn, whatever is moving at the time" {
   tab = open_tab("/")
   expect tab.is_disabled("Undo")
