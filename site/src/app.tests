@@ -1,7 +1,7 @@
-import test_tabs { css, open_tab, role }
+import test_tabs { css, open_tab, role, wait }
 import ./driver {
-  latest_moves, open_after, open_for_two, position, shown_round, shown_tip, status, take_turns,
-  whole_game,
+  latest_moves, let_it_play, open_after, open_for_two, position, result_lines, shown_round,
+  shown_tip, status, take_turns, whole_game,
 }
 
 with test_tabs
@@ -137,4 +137,39 @@ test "there's no warning of a seat that's due on a mark with another horse in it
 test "random clicks and reloads don't break the page" {
   set_time_limit(120s)
   open_tab("/").run_random_steps(80)
+}
+
+test "a sleepy page beats children who only brake, and gets no confetti" {
+  tab = open_tab("/")
+  var answers = List<Text>()
+  for round in 1..=6 {
+    take_turns(tab, [if round % 2 == 1 { "Brake the inner ring" } else { "Brake the middle ring" }])
+    answers.push(latest_moves(tab)[1])
+  }
+
+  expect answers == [
+    "Maple shifted outward.",
+    "Maple bolted through the Star gate!",
+    "Major shifted outward.",
+    "Velvet shifted outward.",
+    "Duke bolted through the Heart gate!",
+    "Major bolted through the Sun gate!",
+  ]
+  expect result_lines(tab) == ["Hooray for the parents!", "3 gates to 0, in 6 rounds."]
+  expect tab.count(css(".confetti")) == 0
+}
+
+test "a line about the rings stands in for the latest moves while there are none" {
+  line = "When both sides have moved, each ring turns one stall for each of its chevrons."
+  tab = open_for_two()
+  expect tab.texts(css(".latest")) == [line]
+  tab.click("Brake the inner ring")
+  expect not tab.is_visible(line)
+  wait(200ms)
+  expect status(tab) == "One moment…" and shown_tip(tab) == "Hold on tight!"
+  let_it_play(tab)
+  take_turns(tab, ["Brake the inner ring", "Undo"])
+  expect not tab.is_visible(line)
+  tab.click("Undo")
+  expect tab.texts(css(".latest")) == [line]
 }

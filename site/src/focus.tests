@@ -93,3 +93,11 @@ test "a move by the mouse, a finger or a shortcut doesn't bring the focus to the
   let_it_play(tab)
   expect status(tab) == "Your move, parents." and not is_on_a_turns_button(tab)
 }
+
+test "after a move with Space, the focus waits on the prompt, and then goes to the first horse" {
+  tab = open_for_two()
+  tab.press_in("Brake the inner ring", "space")
+  expect tab.is_focused(css(".prompt"))
+  let_it_play(tab)
+  expect status(tab) == "Your move, parents." and tab.is_focused("Duke")
+}

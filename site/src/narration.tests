@@ -2,7 +2,8 @@ import random
 import test_tabs { BrowserTab, css, open_tab }
 import ./carousel { Ring, Stall }
 import ./driver {
-  click_move, described, let_it_play, open_after, open_for_two, open_puzzle, take_turns, whole_game,
+  click_move, described, let_it_play, open_after, open_for_two, open_puzzle, position, take_turns,
+  whole_game,
 }
 import ./deal { deal }
 import ./pose { on_clock, stall_spot }
@@ -100,4 +101,23 @@ test "all through a game, the words agree with the buttons and the picture" {
     let_it_play(tab)
     game = game.at_next_turn(move)
   }
+}
+
+test "a horse whose seat is taken is seen and read as waiting, until the seat is free" {
+  tab = open_for_two()
+  take_turns(tab, [
+    "Comet: Shift outward", "Major: Shift outward",
+    "Pip: Bolt", "Brake the inner ring",
+    "Dot: Bolt", "Major: Shift outward",
+    "Brake the middle ring", "Brake the middle ring",
+  ])
+  expect tab.texts(css(".pasture")) == ["waiting", "●"]
+  expect position(tab, ".pasture:has(+ .seat + .pasture)") == position(tab, ".horse-pip")
+  expect horses_read(tab).has(
+    "The children's Pip: In the meadow. Seat taken. Its seat is on the outer ring at 12 o'clock"
+  )
+
+  take_turns(tab, ["Brake the inner ring", "Major: Bolt"])
+  expect horses_read(tab).has("The parents' Major: Through the Clover gate. Home")
+  expect described(tab, "Pip") == "On the outer ring at 11 o'clock. Star in 3"
 }

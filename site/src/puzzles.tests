@@ -190,3 +190,40 @@ test "nothing that's done in puzzles changes this tab's saved game, or which gam
   expect tab.screen() == game
     and (tab.stored(:session, "game"), tab.stored(:local, "game")) == saves
 }
+
+test "Hint picks its horse and marks its button until Escape, and the star is then silver" {
+  tab = open_puzzle(3)
+  tab.click("Hint")
+  expect status(tab) == "Try shifting Toffee outward."
+  expect tab.texts(css(".mount[aria-pressed=true] b")) == ["Toffee"]
+  expect tab.attribute(css(".hinted"), "aria-label") == "Shift outward"
+  tab.press("escape")
+  expect status(tab) == "Your move, children." and tab.count(css(".hinted")) == 0
+  take_turns(tab, ["Toffee: Shift outward"])
+  expect latest_moves(tab).last() == "Duke shifted inward."
+  take_turns(tab, ["Comet: Bolt"])
+  expect result_lines(tab)[0] == "Solved!" and tab.texts(css(".finale .star")) == ["Silver star"]
+  expect tab.count(css(".confetti")) == 0
+
+  pick_puzzle(tab, 7)
+  tab.click("Hint")
+  expect status(tab) == "Try braking the middle ring."
+}
+
+fn current_in_book(tab: BrowserTab) -> List<Text> {
+  tab.click("Puzzles")
+  titles = tab.texts(css(".entry[aria-current=true] b"))
+  tab.click("Close")
+  titles
+}
+
+test "the book marks the puzzle that's on the board, and a result's focus is on what to do next" {
+  tab = open_puzzle(7)
+  expect current_in_book(tab) == ["7. Hold your horses"]
+  take_turns(tab, ["Brake the middle ring"])
+  expect tab.is_focused("Next puzzle")
+  take_turns(tab, ["Try again", "Brake the inner ring"])
+  expect tab.is_focused("Try again")
+  tab.click("Back to my game")
+  expect current_in_book(tab) == []
+}

@@ -171,3 +171,15 @@ test "whenever the page answers, a new tab opens on the game that a person last 
     visitor.close()
   }
 }
+
+test "a puzzle, going back and Hint leave the latest game alone, but Undo takes its place" {
+  first = open_tab("/")
+  take_turns(first, ["Toffee: Shift outward"])
+  start_game(open_tab("/"), ["Two players"], meadow: 7)
+  pick_puzzle(first, 3)
+  take_turns(first, ["Brake the inner ring", "Undo", "Back to my game", "Hint"])
+  expect setup_line(open_tab("/")) == "Meadow 7, for two players"
+  first.click("Undo")
+  last = open_tab("/")
+  expect setup_line(last) == "Meadow 1, against a sleepy page" and shown_round(last) == 1
+}
