@@ -11,6 +11,7 @@ import ./game { Game, Move }
 import ./herd { Horse }
 import ./pose { pose_of }
 import ./record { Record, Setup }
+import ./samples { close_win }
 import ./words
 
 pub fn status(tab: BrowserTab) -> Text { tab.texts(css(".prompt")).join("") }
@@ -60,40 +61,35 @@ pub fn open_for_two() -> BrowserTab {
   tab
 }
 
-// The phone that the page is promised to fit.
-pub fn open_phone(has_touch: Bool = true) -> BrowserTab {
-  tab = open_blank_tab()
-  if has_touch { tab.add_touch_screen() }
-  tab.resize(390, 800)
-  tab.visit("/")
-  tab
-}
-
-// As `open_after` does, but in a tab that's already open.
-pub fn load_game(tab: BrowserTab, moves: [Move], setup: Setup = Setup { page_side: none }) {
-  plant_save(tab, :session, "game", json.encode(Record { setup, moves }))
-}
-
 // Loads the page, with this text waiting in its storage.
 pub fn plant_save(tab: BrowserTab, area: TabStorageArea, key: Str, text: Str) {
   tab.store(area, key, text)
   tab.visit("/")
 }
 
-// Opens the page on a saved game for two, unless the setup says otherwise.
+// Loads the page on a saved game for two, unless the setup says otherwise.
+pub fn load_game(tab: BrowserTab, moves: [Move], setup: Setup = Setup { page_side: none }, area: TabStorageArea = :session) {
+  plant_save(tab, area, "game", json.encode(Record { setup, moves }))
+}
+
+// Opens a new tab on such a game.
 pub fn open_after(moves: [Move], setup: Setup = Setup { page_side: none }) -> BrowserTab {
   tab = open_blank_tab()
-  plant_save(tab, :local, "game", json.encode(Record { setup, moves }))
+  load_game(tab, moves, setup, area: :local)
   tab
 }
 
-pub fn click_move(tab: BrowserTab, move: Move) {
-  if move.horse() is some(horse) { tab.click(horse.title) }
-  tab.click(match move {
-    :shift(_, way) => "Shift {way.name}"
+// A move as `take_turns` takes it.
+fn turn_of(move: Move) -> Text {
+  match move {
+    :shift(horse, way) => "{horse.title}: Shift {way.name}"
     :brake(ring) => "Brake the {ring.name} ring"
-    :bolt(_) => "Bolt"
-  })
+    :bolt(horse) => "{horse.title}: Bolt"
+  }
+}
+
+pub fn click_move(tab: BrowserTab, move: Move) {
+  for label in turn_of(move).split_text(": ") { tab.click(label) }
 }
 
 // Waits for everything to stop moving.
@@ -110,20 +106,7 @@ pub fn take_turns(tab: BrowserTab, turns: [Text]) {
   }
 }
 
-// The children win this by three gates to two.
-pub const whole_game: List<Text> = [
-  "Toffee: Shift outward",
-  "Velvet: Shift outward",
-  "Toffee: Bolt",
-  "Brake the inner ring",
-  "Dot: Shift outward",
-  "Duke: Bolt",
-  "Brake the inner ring",
-  "Brake the inner ring",
-  "Pip: Bolt",
-  "Velvet: Bolt",
-  "Dot: Bolt",
-]
+pub const whole_game: List<Text> = close_win.map(move => turn_of(move))
 
 pub fn pick_puzzle(tab: BrowserTab, number: Int) {
   tab.click("Puzzles")

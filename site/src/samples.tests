@@ -64,6 +64,16 @@ pub fn braking_for(rounds: Int) -> List<Move> {
   List.filled_by(2 * rounds, at => Move.brake(if at % 4 < 2 { :inner } else { :middle }))
 }
 
+// On meadow 1, the children win this by three gates to two.
+pub const close_win: List<Move> = [
+  :shift(:toffee, :outward), :shift(:velvet, :outward),
+  :bolt(:toffee), :brake(:inner),
+  :shift(:dot, :outward), :bolt(:duke),
+  :brake(:inner), :brake(:inner),
+  :bolt(:pip), :bolt(:velvet),
+  :bolt(:dot),
+]
+
 // On meadow 1366 this reaches two gates each, and is drawn by going round its circle twice.
 pub const standoff: List<Move> = standoff_opening + standoff_circle + standoff_circle
 
