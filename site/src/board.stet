@@ -2,7 +2,6 @@
 // which is what a keyboard or a screen reader uses, and narration.stet says what it shows.
 import ./carousel { all_stalls }
 import ./figures { Emblem, WoodenHorse }
-import ./gallop { gate_from }
 import ./game { Game }
 import ./herd { Horse }
 import ./meadow { Gate, fence_radius }
@@ -84,8 +83,7 @@ view Piece(horse: Horse) {
 // them.
 view Marks(game: Game) {
   for at, stall in all_stalls key at {
-    gate = gate_from(game.meadow, stall) else continue
-    if not game.is_open(gate) { continue }
+    gate = game.open_gate_from(stall) else continue
     <g class="gate-{gate.name}">
       <path
         class="lane"

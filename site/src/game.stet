@@ -97,6 +97,12 @@ pub fn Game.brake(self, ring: Ring) -> Brake { @brakes[Int(ring)] }
 pub fn Game.is_free(self, stall: Stall) -> Bool { not @places.has(:riding(stall)) }
 pub fn Game.is_open(self, gate: Gate) -> Bool { not @places.has(:home(gate)) }
 
+// The gate that this stall is a mark of, if that gate is still open.
+pub fn Game.open_gate_from(self, stall: Stall) -> Gate? {
+  gate = try gate_from(@meadow, stall)
+  if @is_open(gate) { gate } else { none }
+}
+
 pub fn Game.stall(self, horse: Horse) -> Stall? {
   :riding(stall) = @place(horse) else return none
   stall

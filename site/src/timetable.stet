@@ -63,8 +63,7 @@ pub fn next_alignment(game: Game, horse: Horse) -> Alignment? {
   has_moved = game.turn == :rings or (game.turn == :side(:parents) and horse.side == :children)
   for rounds, stall in ride_ahead(game, horse) {
     if rounds == 0 and has_moved { continue }
-    gate = gate_from(game.meadow, stall) else continue
-    if game.is_open(gate) { return Alignment { gate, rounds } }
+    if game.open_gate_from(stall) is some(gate) { return Alignment { gate, rounds } }
   }
 
   none

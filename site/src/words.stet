@@ -1,11 +1,12 @@
 // What the page says about horses, rings and moves.
 import ./carousel { Ring, Stall, Way, all_stalls }
-import ./gallop { Ending, gate_from }
+import ./gallop { Ending }
 import ./game { Game, Move }
 import ./goal { Goal, Verdict }
 import ./herd { Horse, Side }
 import ./meadow { Gate }
-import ./timetable { next_alignment, ride_ahead }
+import ./threats { Threat, most_urgent_threat }
+import ./timetable { next_alignment }
 
 // What lies ahead for a horse that's left alone.
 pub fn outlook(game: Game, horse: Horse) -> Text {
@@ -46,10 +47,9 @@ pub fn horse_line(game: Game, horse: Horse) -> Text {
 }
 
 pub fn mark_lines(game: Game) -> List<Text> {
-  Gate.all.filter(gate => game.is_open(gate)).flat_map(gate => {
-    marks = all_stalls.filter(stall => gate_from(game.meadow, stall) == gate)
-    marks.map(mark => "{gate.title} mark: On {ring_and_hour(mark)}")
-  })
+  var marks = all_stalls.filter_map(stall => game.open_gate_from(stall).map(gate => (gate, stall)))
+  marks.sort_by(((gate, _)) => Int(gate))
+  marks.map(((gate, stall)) => "{gate.title} mark: On {ring_and_hour(stall)}")
 }
 
 pub fn shift_outlook(game: Game, horse: Horse, way: Way) -> Text {
@@ -84,30 +84,17 @@ pub fn tip(game: Game, side: Side) -> Text {
     return "{ready.title} is on a mark, with a clear run. Pick {ready.title}, and bolt!"
   }
 
-  for rival in side.other().horses() {
-    alignment = next_alignment(game, rival) else continue
-    if alignment.rounds == 0 and game.can_score(rival) {
-      return "Look out! {rival.title} is on the {alignment.gate.title} mark."
-    }
-  }
-
-  for rival in side.other().horses() {
-    next = ride_ahead(game, rival).get(1) else continue
-    if gate_from(game.meadow, next) is some(gate) and game.is_open(gate) {
-      return "Look out! {rival.title} will be on the {gate.title} mark next round."
-    }
-  }
-
-  next_places = game.places_next_round()
-  for rival in side.other().horses() {
-    if game.place(rival) is not :grazing(_) { continue }
-    :riding(seat) = next_places[Int(rival)] else continue
-    if gate_from(game.meadow, seat) is some(gate) and game.is_open(gate) {
-      return "Look out! {rival.title} will be back on the {gate.title} mark next round."
-    }
-  }
-
+  if most_urgent_threat(game, side) is some(threat) { return warning(threat) }
   "Steer a horse onto a colored mark, then bolt through that mark's gate."
+}
+
+fn warning(threat: Threat) -> Text {
+  (rival, mark) = (threat.rival.title, "the {threat.gate.title} mark")
+  match threat.approach {
+    :on_mark => "Look out! {rival} is on {mark}."
+    :riding_on => "Look out! {rival} will be on {mark} next round."
+    :due_back => "Look out! {rival} will be back on {mark} next round."
+  }
 }
 
 // The winner's gates come first, or the children's in a draw.

@@ -1,9 +1,11 @@
 import random { Rng }
 import ./carousel { Stall, all_stalls }
 import ./deal { MeadowNumber, deal }
+import ./gallop { gate_from }
 import ./herd { Place, Places }
 import ./meadow { Meadow }
 import ./samples { braking_for, game_with, grazing_at, inner, middle, outer, random_move }
+import ./timetable { next_alignment }
 
 test "a horse's outlook" {
   game = game_with([
