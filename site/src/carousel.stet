@@ -19,6 +19,9 @@ claim every a: Ring, b: Ring {
 pub type Hour = Int where 0 <= it < stalls_per_ring
 
 // The stalls that a ring advances in a round. It's negative for a ring that turns counterclockwise.
+pub type Advance = Int where -3 <= it <= 3
+
+// How far a ring advances when it isn't braked.
 pub type Rate = Int where -3 <= it <= 3 and it != 0
 
 pub data Stall { ring: Ring, hour: Hour }
@@ -48,8 +51,8 @@ pub fn Stall.beside(self, way: Way) -> Stall? {
   Stall { ring: try ring_beside(@ring, way), hour: @hour }
 }
 
-pub fn Stall.advanced(self, rate: Rate) -> Stall {
-  claim result.ring == @ring and (result.hour - @hour - rate) % 12 == 0
+pub fn Stall.advanced(self, stalls: Advance) -> Stall {
+  claim result.ring == @ring and (result.hour - @hour - stalls) % 12 == 0
 
-  Stall { ring: @ring, hour: (@hour + rate + stalls_per_ring) % stalls_per_ring }
+  Stall { ring: @ring, hour: (@hour + stalls + stalls_per_ring) % stalls_per_ring }
 }

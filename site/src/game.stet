@@ -1,6 +1,6 @@
 // The rules of play. In each round the children move, the parents move, and then the rings turn.
 import json { Json }
-import ./carousel { Ring, Stall, Way }
+import ./carousel { Advance, Ring, Stall, Way }
 import ./gallop {
   Gallop, Obstacles, gate_from, has_room_to_land, only_its_lane_matters, shying_distance,
   trace_gallop,
@@ -352,9 +352,12 @@ fn place_after(gallop: Gallop) -> Place {
 }
 
 // The stalls that a ring will advance at the end of this round.
-pub fn Game.advance(self, ring: Ring) -> Int {
+pub fn Game.advance(self, ring: Ring) -> Advance {
   if @brake(ring) == :held { 0 } else { @meadow.rate(ring) }
 }
+
+// Where this stall will be when the rings have turned.
+pub fn Game.carried(self, stall: Stall) -> Stall { stall.advanced(@advance(stall.ring)) }
 
 pub fn Game.are_rings_due(self) -> Bool { @turn == :rings and @winner() is none }
 
@@ -375,16 +378,12 @@ pub fn Game.turn_rings(edit self) {
     }
   }
 
-  // Nobody loses a horse that's home, and no ring can be held for two rounds running.
+  // Nobody loses a horse that's home.
   claim every horse: Horse {
     if (old self).place(horse) is :home(gate) { @place(horse) == :home(gate) }
   }
 
-  claim every ring: Ring {
-    if (old self).brake(ring) == :held { not @allows(:brake(ring)) }
-  }
-
-  // A brake cools for just the one round.
+  // A brake cools for just the one round, so no ring can be held for two rounds running.
   claim every ring: Ring {
     @brake(ring) == if (old self).brake(ring) == :held { :cooling } else { :off }
   }
@@ -439,16 +438,12 @@ pub fn Game.places_next_round(self) -> Places {
   }
 
   var places = copy @places
-  for edit place in places { place = @a_round_later(place) }
+  for edit place in places { place = @after_turning(place) }
   with_grazers_back(places)
 }
 
-fn Game.carried(self, stall: Stall) -> Stall {
-  if @brake(stall.ring) == :held { stall } else { stall.advanced(@meadow.rate(stall.ring)) }
-}
-
 // An empty seat has to move too, or a horse could come back and block the same lane for ever.
-fn Game.a_round_later(self, place: Place) -> Place {
+fn Game.after_turning(self, place: Place) -> Place {
   match place {
     :riding(stall) => :riding(@carried(stall))
     :grazing(grazing) => {

@@ -26,7 +26,7 @@ fn rounds_from_each_stall(meadow: Meadow, gate: Gate) -> List<Int> {
     all_stalls.map(stall => if gate_from(meadow, stall) == gate { 0 } else { out_of_reach })
   for _ in all_stalls {
     for at, stall in all_stalls {
-      for next in a_round_later(meadow, stall) {
+      for next in next_stalls(meadow, stall) {
         rounds[at] = min(rounds[at], rounds[index_of(next)] + 1)
       }
     }
@@ -36,7 +36,7 @@ fn rounds_from_each_stall(meadow: Meadow, gate: Gate) -> List<Int> {
 }
 
 // The stalls that a horse can come to in one round, with or without a shift.
-fn a_round_later(meadow: Meadow, stall: Stall) -> List<Stall> {
+fn next_stalls(meadow: Meadow, stall: Stall) -> List<Stall> {
   var starts = Way.all.filter_map(way => stall.beside(way))
   starts.push(stall)
   starts.map(start => start.advanced(meadow.rate(start.ring)))
@@ -46,9 +46,9 @@ fn a_round_later(meadow: Meadow, stall: Stall) -> List<Stall> {
 // this one. It goes on for long enough to come to every stall that the horse ever will.
 pub fn ride_ahead(game: Game, horse: Horse) -> List<Stall> {
   now = game.stall(horse) else return []
-  var stalls: List<Stall> = if game.brake(now.ring) == :held { [now, now] } else { [now] }
-  var stall = now
-  for _ in 0..stalls_per_ring {
+  var stall = game.carried(now)
+  var stalls: List<Stall> = [now, stall]
+  for _ in 1..stalls_per_ring {
     stall = stall.advanced(game.meadow.rate(now.ring))
     stalls.push(stall)
   }
