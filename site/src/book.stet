@@ -12,7 +12,7 @@ pub data Puzzle {
   title: Text,
   lesson: Text,
   aim: Aim,
-  moves: MoveCount,
+  move_limit: MoveCount,
   meadow: MeadowNumber,
   opening: List<Move>,
 }
@@ -25,14 +25,14 @@ pub fn Puzzle.start(self) -> Game {
   Record { setup: Setup { meadow: @meadow }, moves: @opening }.replay().game.without_draws()
 }
 
-pub fn Puzzle.goal(self) -> Goal { Goal(@aim, @moves, @start()) }
+pub fn Puzzle.goal(self) -> Goal { Goal(@aim, @move_limit, @start()) }
 
 const puzzles: [Puzzle; puzzle_count] = [
   Puzzle {
     title: "On your mark",
     lesson: "A horse on a colored mark can bolt through the gate of that color.",
     aim: :get_home,
-    moves: 1,
+    move_limit: 1,
     meadow: 8,
     opening: [:shift(:comet, :outward), :brake(:outer)],
   },
@@ -40,7 +40,7 @@ const puzzles: [Puzzle; puzzle_count] = [
     title: "Change rings",
     lesson: "Shift to the ring that will carry your horse onto a mark.",
     aim: :get_home,
-    moves: 2,
+    move_limit: 2,
     meadow: 3,
     opening: [:brake(:inner)],
   },
@@ -48,7 +48,7 @@ const puzzles: [Puzzle; puzzle_count] = [
     title: "Two chances",
     lesson: "With one horse on a mark and another riding onto it, a brake can't stop you.",
     aim: :get_home,
-    moves: 2,
+    move_limit: 2,
     meadow: 1,
     opening: [:shift(:comet, :outward), :shift(:major, :outward)],
   },
@@ -56,7 +56,7 @@ const puzzles: [Puzzle; puzzle_count] = [
     title: "A hot brake",
     lesson: "Nobody can stop a ring while its brake is cooling, so hop on.",
     aim: :get_home,
-    moves: 2,
+    move_limit: 2,
     meadow: 7,
     opening: [:shift(:dot, :outward), :brake(:middle)],
   },
@@ -64,7 +64,7 @@ const puzzles: [Puzzle; puzzle_count] = [
     title: "Save my seat",
     lesson: "A grazing horse trots back to its seat, so hold that seat on a mark.",
     aim: :get_home,
-    moves: 2,
+    move_limit: 2,
     meadow: 155,
     opening: [
       :shift(:toffee, :outward), :bolt(:duke),
@@ -76,7 +76,7 @@ const puzzles: [Puzzle; puzzle_count] = [
     title: "Brake first",
     lesson: "If you use a brake now, the other side can't use it next round.",
     aim: :get_home,
-    moves: 3,
+    move_limit: 3,
     meadow: 283,
     opening: [],
   },
@@ -84,7 +84,7 @@ const puzzles: [Puzzle; puzzle_count] = [
     title: "Hold your horses",
     lesson: "Brake the ring that would carry a rival onto a mark.",
     aim: :keep_out,
-    moves: 1,
+    move_limit: 1,
     meadow: 1,
     opening: [
       :shift(:comet, :outward), :shift(:maple, :outward),
@@ -95,7 +95,7 @@ const puzzles: [Puzzle; puzzle_count] = [
     title: "In the way",
     lesson: "When it's too late to brake, let a horse bolt into your rival's way.",
     aim: :keep_out,
-    moves: 1,
+    move_limit: 1,
     meadow: 1,
     opening: [
       :shift(:comet, :outward), :shift(:velvet, :outward),
@@ -106,7 +106,7 @@ const puzzles: [Puzzle; puzzle_count] = [
     title: "Look who's back",
     lesson: "Watch the empty seats, since a grazing rival can come back right on a mark.",
     aim: :keep_out,
-    moves: 1,
+    move_limit: 1,
     meadow: 82,
     opening: [
       :brake(:outer), :shift(:duke, :inward),
@@ -119,7 +119,7 @@ const puzzles: [Puzzle; puzzle_count] = [
     title: "Shut the gate",
     lesson: "Go through your rival's gate first, and it shuts behind you.",
     aim: :keep_out,
-    moves: 1,
+    move_limit: 1,
     meadow: 22,
     opening: [
       :shift(:dot, :outward), :shift(:major, :outward),
@@ -130,7 +130,7 @@ const puzzles: [Puzzle; puzzle_count] = [
     title: "Stand guard",
     lesson: "A horse on the inner ring can wait there, ready to block.",
     aim: :keep_out,
-    moves: 2,
+    move_limit: 2,
     meadow: 213,
     opening: [:shift(:comet, :outward), :bolt(:velvet)],
   },
@@ -138,7 +138,7 @@ const puzzles: [Puzzle; puzzle_count] = [
     title: "Block, then brake",
     lesson: "Block one rival early, and you'll still have the brake for the next.",
     aim: :keep_out,
-    moves: 3,
+    move_limit: 3,
     meadow: 234,
     opening: [],
   },
@@ -146,7 +146,7 @@ const puzzles: [Puzzle; puzzle_count] = [
     title: "The last gate",
     lesson: "The third horse home wins, so always look for a clear run first.",
     aim: :win,
-    moves: 1,
+    move_limit: 1,
     meadow: 178,
     opening: [
       :shift(:comet, :outward), :shift(:velvet, :outward),
@@ -161,7 +161,7 @@ const puzzles: [Puzzle; puzzle_count] = [
     title: "Who goes first?",
     lesson: "When two horses can score, save the one that will have another chance.",
     aim: :win,
-    moves: 2,
+    move_limit: 2,
     meadow: 23,
     opening: [
       :shift(:dot, :outward), :shift(:maple, :inward),
@@ -174,7 +174,7 @@ const puzzles: [Puzzle; puzzle_count] = [
     title: "Keep the way clear",
     lesson: "Brake the inner ring, and a rival there can't ride round to block you.",
     aim: :win,
-    moves: 2,
+    move_limit: 2,
     meadow: 216,
     opening: [
       :bolt(:comet), :shift(:maple, :outward),
@@ -188,7 +188,7 @@ const puzzles: [Puzzle; puzzle_count] = [
     title: "One after another",
     lesson: "Line up two horses to reach their marks one round after the other.",
     aim: :win,
-    moves: 3,
+    move_limit: 3,
     meadow: 1,
     opening: [
       :shift(:dot, :inward), :shift(:maple, :outward),
@@ -201,7 +201,7 @@ const puzzles: [Puzzle; puzzle_count] = [
     title: "Wait your turn",
     lesson: "If two horses would reach their marks together, hold one back with a brake.",
     aim: :win,
-    moves: 3,
+    move_limit: 3,
     meadow: 378,
     opening: [
       :shift(:dot, :inward), :shift(:major, :outward),
@@ -214,7 +214,7 @@ const puzzles: [Puzzle; puzzle_count] = [
     title: "Double trouble",
     lesson: "Make threats on two rings at once, since a brake can hold only one of them.",
     aim: :win,
-    moves: 3,
+    move_limit: 3,
     meadow: 124,
     opening: [
       :shift(:pip, :inward), :bolt(:major),

@@ -16,9 +16,9 @@ fn works(aim: Aim, game: Game, move: Move, left: Int) -> Bool {
   })
 }
 
-fn solutions(puzzle: Puzzle, moves: Int) -> List<Move> {
+fn solutions(puzzle: Puzzle, move_limit: Int) -> List<Move> {
   start = puzzle.start()
-  start.legal_moves().filter(move => works(puzzle.aim, start, move, moves))
+  start.legal_moves().filter(move => works(puzzle.aim, start, move, move_limit))
 }
 
 const first_moves: List<Move> = [
@@ -35,9 +35,9 @@ test "legal play reaches each puzzle, just one first move solves it, and no fewe
   number = each(1..=18)
   puzzle = puzzle_at(number)
   expect puzzle.start().moves_made() == puzzle.opening.size
-  expect solutions(puzzle, puzzle.moves) == [first_moves[number - 1]]
-  if puzzle.aim != :keep_out and puzzle.moves > 1 {
-    expect solutions(puzzle, puzzle.moves - 1) == []
+  expect solutions(puzzle, puzzle.move_limit) == [first_moves[number - 1]]
+  if puzzle.aim != :keep_out and puzzle.move_limit > 1 {
+    expect solutions(puzzle, puzzle.move_limit - 1) == []
   }
 }
 
@@ -62,7 +62,7 @@ test "each chapter has one aim, both sides and three meadows or more, with the s
   expect chapter.all(puzzle => puzzle.aim == aim)
   expect Set.of(chapter.map(puzzle => puzzle.goal().side)).size == 2
   expect Set.of(chapter.map(puzzle => puzzle.meadow)).size >= 3
-  lengths = chapter.map(puzzle => puzzle.moves)
+  lengths = chapter.map(puzzle => puzzle.move_limit)
   expect lengths == lengths.sorted()
 }
 

@@ -68,7 +68,12 @@ pub fn plant_save(tab: BrowserTab, area: TabStorageArea, key: Str, text: Str) {
 }
 
 // Loads the page on a saved game for two, unless the setup says otherwise.
-pub fn load_game(tab: BrowserTab, moves: [Move], setup: Setup = Setup { page_side: none }, area: TabStorageArea = :session) {
+pub fn load_game(
+  tab: BrowserTab,
+  moves: [Move],
+  setup: Setup = Setup { page_side: none },
+  area: TabStorageArea = :session,
+) {
   plant_save(tab, area, "game", json.encode(Record { setup, moves }))
 }
 

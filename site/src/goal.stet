@@ -6,10 +6,11 @@ pub type Aim = get_home | keep_out | win
 pub type MoveCount = Int where 1 <= it <= 3
 pub type Verdict = solved | failed
 
-// `moves` counts only those of `side`. The last three fields are as they stood at the start.
+// `move_limit` counts only the moves of `side`. The last three fields are as they stood at the
+// start.
 pub data Goal {
   aim: Aim,
-  moves: MoveCount,
+  move_limit: MoveCount,
   side: Side,
   moves_made: Int,
   own_score: Int,
@@ -17,11 +18,11 @@ pub data Goal {
 }
 
 // The goal is for whoever has to move at the start.
-pub fn Goal.new(aim: Aim, moves: MoveCount, start: Game) -> Goal {
+pub fn Goal.new(aim: Aim, move_limit: MoveCount, start: Game) -> Goal {
   side = start.mover() else panic("a puzzle has to start at someone's turn")
   Goal {
     aim,
-    moves,
+    move_limit,
     side,
     moves_made: start.moves_made(),
     own_score: start.score(side),
@@ -31,12 +32,12 @@ pub fn Goal.new(aim: Aim, moves: MoveCount, start: Game) -> Goal {
 
 fn Goal.turns_taken(self, game: Game) -> Int { game.moves_made() - @moves_made }
 
-pub fn Goal.moves_left(self, game: Game) -> Int { @moves - @turns_taken(game).ceil_div(2) }
+pub fn Goal.moves_left(self, game: Game) -> Int { @move_limit - @turns_taken(game).ceil_div(2) }
 
 // This counts the page's turns too. It answers the last move only if it has to be kept out.
 pub fn Goal.turns_left(self, game: Game) -> Int {
-  answers = if @aim == :keep_out { @moves } else { @moves - 1 }
-  @moves + answers - @turns_taken(game)
+  answers = if @aim == :keep_out { @move_limit } else { @move_limit - 1 }
+  @move_limit + answers - @turns_taken(game)
 }
 
 // Returns none while the puzzle goes on.
@@ -49,13 +50,13 @@ pub fn Goal.verdict(self, game: Game) -> Verdict? {
 
   claim (result == :solved) == match @aim {
     :get_home => has_scored or has_won
-    :keep_out => not rival_has_scored and not has_lost and (has_won or taken >= 2 * @moves)
+    :keep_out => not rival_has_scored and not has_lost and (has_won or taken >= 2 * @move_limit)
     :win => has_won
   }
 
   claim (result == :failed) == match @aim {
     :keep_out => rival_has_scored or has_lost
-    else => result != :solved and (has_lost or taken >= 2 * @moves - 1)
+    else => result != :solved and (has_lost or taken >= 2 * @move_limit - 1)
   }
 
   if @aim == :get_home and game.score(@side) > @own_score { return :solved }

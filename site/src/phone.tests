@@ -101,7 +101,7 @@ test "each puzzle fits from its start to its result, and so does the book" {
     tab.click(css(".book button[aria-label^='{number}. ']"))
     if has_touch { expect_to_suit_a_finger(tab, css(".brake")) }
     var places = List<BoundingBox>()
-    for _ in 0..puzzle_at(number).moves {
+    for _ in 0..puzzle_at(number).move_limit {
       expect_play_to_fit(tab)
       tab.click("Hint")
       places += places_of_moves(tab)

@@ -88,7 +88,7 @@ test "following Hint solves every puzzle, and the page holds out to the last mov
   set_time_limit(120s)
   number = each(1..=18)
   tab = open_puzzle(number)
-  for _ in 0..puzzle_at(number).moves {
+  for _ in 0..puzzle_at(number).move_limit {
     tab.click("Hint")
     tab.click(css(".hinted"))
     let_it_play(tab)

@@ -105,7 +105,7 @@ pub fn final_score(game: Game) -> Text {
 }
 
 pub fn challenge(goal: Goal) -> Text {
-  moves = goal.moves.with_noun("move", "moves")
+  moves = goal.move_limit.with_noun("move", "moves")
   match goal.aim {
     :get_home => "Get a horse home in {moves}."
     :keep_out => "Keep the {goal.side.other().name} out for {moves}."
