@@ -1,3 +1,5 @@
+import ./replay { Report }
+
 const solution: List<Move> = [:shift(:toffee, :outward), :brake(:middle), :bolt(:toffee)]
 
 fn third_with(moves: [Move]) -> Attempt { Attempt { ..Attempt(3), moves } }
@@ -13,7 +15,7 @@ test "only a solved try has a star, which is gold unless it had help" {
 test "a replay stops at the result, or at a move that isn't allowed" {
   expect third_with(solution + [:brake(:outer)]).replay() == third_with(solution).replay()
   expect third_with([:brake(:inner), :bolt(:pip)]).replay().reports
-    == ["The children braked the inner ring."]
+    == [Report { side: :children, text: "The children braked the inner ring." }]
 }
 
 test "Undo takes back a move and its answer, counts as help, and stops at the start" {

@@ -6,7 +6,9 @@ import ./head_start { with_head_start }
 import ./herd { Horse, Side }
 import ./history { Position }
 import ./planner { Skill }
-import ./words
+import ./replay {
+  Replay, Seating, before_persons_latest, position_after, rounds_begun_with, side_of_move,
+}
 
 // `page_side` is none when two people play, and `head_start` is none when nobody has one.
 pub data Setup {
@@ -41,37 +43,19 @@ pub fn Setup.start(self) -> Game {
   if @head_start is some(side) { with_head_start(dealt, side) } else { dealt }
 }
 
+fn Setup.seating(self) -> Seating {
+  side = @page_side else return :two_people
+  if side == :children { :page_first } else { :person_first }
+}
+
 pub data Record { setup: Setup = Setup {}, moves: List<Move> = [] }
 pub Record is Json
 
-// There's a report for each move that was played.
-pub data Replay { game: Game, reports: List<Text> }
-
-pub fn side_of_move(index: Int) -> Side {
-  if index % 2 == 0 { :children } else { :parents }
-}
-
-// The position that these moves lead to, or none if one of them isn't allowed.
-spec fn position_after(start: Game, moves: [Move]) -> Game? {
-  last = moves.last() else return start
-  before = try position_after(start, moves[..moves.size - 1])
-  if before.allows(last) { before.at_next_turn(last) } else { none }
-}
-
-// How many rounds began with this position, in a game with these moves.
-spec fn rounds_begun_with(position: Position, start: Game, moves: [Move]) -> Int {
-  is_one = position_after(start, moves) is some(game)
-    and game.turn == :side(:children)
-    and game.places == position.places
-    and game.brakes == position.brakes
-  if moves.is_empty() { return Int(is_one) }
-  Int(is_one) + rounds_begun_with(position, start, moves[..moves.size - 1])
-}
-
 // Stops at the first move that isn't allowed.
 pub fn Record.replay(self) -> Replay {
-  spec played = result.reports.size
-  claim played <= @moves.size and position_after(@setup.start(), @moves[..played]) == result.game
+  spec played = result.moves.size
+  claim played <= @moves.size and result.moves == @moves[..played]
+  claim position_after(@setup.start(), none, @moves[..played]) == result.game
   claim if played < @moves.size { not result.game.allows(@moves[played]) }
 
   // Whether it's drawn depends on these moves alone, so one that was undone doesn't count.
@@ -79,23 +63,10 @@ pub fn Record.replay(self) -> Replay {
     rounds_begun_with(position, @setup.start(), @moves[..played]) >= 3
   }
 
-  // Undo and the list of moves tell whose a move was by its place in the record.
+  // Undo tells whose a move was by its place in the record.
   claim result.game.is_over() or result.game.mover() == side_of_move(played)
 
-  var game = @setup.start(), reports = List<Text>()
-  spec start = game
-  for at, move in @moves {
-    invariant reports.size == at and position_after(start, @moves[..at]) == game
-    invariant every position: Position {
-      game.history.times(position) == rounds_begun_with(position, start, @moves[..at])
-    }
-
-    if not game.allows(move) { break }
-    reports.push(words.report(game, move))
-    game = game.at_next_turn(move)
-  }
-
-  Replay { game, reports }
+  Replay(@setup.start(), none, @moves)
 }
 
 // The record as it was just before a person's latest move, or none if they haven't made one.
@@ -112,11 +83,5 @@ pub fn Record.taken_back(self) -> Record? {
   spec first_answer = if result is some(earlier) { earlier.moves.size + 1 } else { 0 }
   claim every later in first_answer..@moves.size { side_of_move(later) == @setup.page_side }
 
-  for index in reverse 0..@moves.size {
-    if side_of_move(index) != @setup.page_side {
-      return Record { setup: @setup, moves: @moves[..index] }
-    }
-  }
-
-  none
+  Record { setup: @setup, moves: try before_persons_latest(@moves, @setup.seating()) }
 }

@@ -1,9 +1,14 @@
+import ./replay { Report }
 import ./samples { braking_for, middle }
 
 test "a replay turns the rings, and stops at a move that isn't allowed" {
   moves: List<Move> = [:shift(:toffee, :outward), :brake(:inner), :brake(:inner), :bolt(:toffee)]
   replay = Record { moves }.replay()
-  expect replay.reports == ["Toffee shifted outward.", "The parents braked the inner ring."]
+  expect replay.moves == moves[..2]
+  expect replay.reports == [
+    Report { side: :children, text: "Toffee shifted outward." },
+    Report { side: :parents, text: "The parents braked the inner ring." },
+  ]
   expect replay.game.stall(:toffee) == middle(11) and replay.game.mover() == :children
 }
 

@@ -2,7 +2,6 @@
 import ./figures { Emblem }
 import ./game { horses_to_win }
 import ./herd { Side }
-import ./record { side_of_move }
 import ./session
 
 pub view Scoreboard() {
@@ -42,8 +41,6 @@ view Score(side: Side) {
 }
 
 pub view LatestMoves() {
-  live first_move = session.goal?.moves_made else 0
-
   <div class="latest">
     if session.reports.is_empty() {
       <p class="no-moves">
@@ -52,7 +49,8 @@ pub view LatestMoves() {
     }
     <ol role="log" aria-label="Latest moves">
       for at in max(session.reports.size - 2, 0)..session.reports.size {
-        <li class="side-{side_of_move(@first_move + at).name}">{session.reports[at]}</li>
+        report = session.reports[at]
+        <li class="side-{report.side.name}">{report.text}</li>
       }
     </ol>
   </div>

@@ -6,11 +6,11 @@ import ./game { Game, Move }
 import ./herd { Horse, Side }
 import ./organ
 import ./planner { choose_move }
-import ./record { Record, Replay, Setup }
+import ./record { Record, Setup }
+import ./replay { Replay, Report }
 import ./solver { best_defense, solving_move }
 import ./trophies
 import ./tunes
-import ./words
 
 // Each tab keeps its own game through a reload. A new tab opens on the game that a person changed
 // last.
@@ -47,7 +47,7 @@ pub var is_hopeless = false
 // The move that the pointer or the focus is resting on.
 pub var considered: Move? = none
 
-pub var reports: List<Text> = []
+pub var reports: List<Report> = []
 
 // How many times a game or a puzzle has been begun, or gone back to, since the page opened.
 pub var arrivals = 0
@@ -55,11 +55,19 @@ pub var arrivals = 0
 // The live game is where a replay of its record would be, once what's moving has come to rest. A
 // replay is too slow to run at every frame, so this is tried as each glide begins and ends.
 tested claim if @progress == 0.0 and @attempt is none {
-  @record.replay() == Replay { game: (@upcoming else @game).after_rings(), reports: @reports }
+  @record.replay() == Replay {
+    moves: @record.moves,
+    reports: @reports,
+    game: (@upcoming else @game).after_rings(),
+  }
 }
 
 tested claim if @progress == 0.0 and @attempt is some(attempt) and @goal is some(goal) {
-  attempt.replay() == Replay { game: goal.after_rings(@upcoming else @game), reports: @reports }
+  attempt.replay() == Replay {
+    moves: attempt.moves,
+    reports: @reports,
+    game: goal.after_rings(@upcoming else @game),
+  }
 }
 
 // The side that a person can move just now.
@@ -187,13 +195,13 @@ pub fn undo() {
 fn resume(from: Record) {
   if @attempt.take() is not none { @attempt_save.set(none) }
   replay = from.replay()
-  @record = Record { setup: from.setup, moves: from.moves[..replay.reports.size] }
+  @record = Record { setup: from.setup, moves: replay.moves }
   go_on_from(replay)
 }
 
 fn resume_attempt(from: Attempt) {
   replay = from.replay()
-  @attempt = Attempt { ..from, moves: from.moves[..replay.reports.size] }
+  @attempt = Attempt { ..from, moves: replay.moves }
   go_on_from(replay)
 }
 
@@ -235,7 +243,7 @@ table duration_of(move: Move) -> Duration {
 fn show_move(move: Move) {
   let_go()
   save_move(move)
-  @reports.push(words.report(@game, move))
+  @reports.push(Report(@game, move))
   organ.play(tunes.tune_of(@game, move))
   after = @game.after_move(move)
 

@@ -8,6 +8,7 @@ import ./driver {
 import ./deal { deal }
 import ./planner { Skill }
 import ./samples { random_move }
+import ./words
 
 with test_tabs
 
