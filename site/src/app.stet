@@ -28,16 +28,16 @@ view Page() {
 
   <main class="light" on.keydown={keys.press(event)}>
     <header>
-      if session.puzzle is some(number) and session.goal is some(goal) {
-        <PuzzleHeading number={number} goal={goal}/>
+      if session.contest is :puzzle(attempt, goal) {
+        <PuzzleHeading number={attempt.puzzle} goal={goal}/>
       } else {
         <h1>"Bolt " <i>"from the"</i> " Carousel"</h1>
         <p>"The first to get three horses through the gates wins."</p>
       }
     </header>
     <div class="stage"><Board/><Narration/></div>
-    if session.puzzle is some(number) and session.verdict is some(verdict) {
-      <PuzzleFinale number={number} verdict={verdict}/>
+    if session.contest is :puzzle(attempt, _) and session.verdict is some(verdict) {
+      <PuzzleFinale attempt={attempt} verdict={verdict}/>
     } else if session.is_over {
       <Finale/>
     }
@@ -108,8 +108,8 @@ fn prompt() -> Text {
 }
 
 fn setup_words() -> Text {
-  if session.puzzle is some(number) {
-    return "Puzzle {number}, on meadow {puzzle_at(number).meadow}"
+  if session.contest is :puzzle(attempt, _) {
+    return "Puzzle {attempt.puzzle}, on meadow {puzzle_at(attempt.puzzle).meadow}"
   }
 
   setup = session.setup

@@ -21,7 +21,7 @@ pub view Controls() {
         <p>
           if session.playable_side is some(side) {
             // The tip knows nothing of a puzzle's goal, so it could mislead.
-            if session.goal is none {
+            if session.contest is :game(_) {
               {words.tip(session.game, side)}
             } else {
               "Pick a horse to see what it can do."

@@ -1,4 +1,5 @@
 // What shows when a game is won or drawn, or a puzzle is over.
+import ./attempt { Attempt }
 import ./book { PuzzleNumber, puzzle_at }
 import ./goal { Verdict }
 import ./meadow { Gate }
@@ -33,20 +34,21 @@ pub view Finale() {
   </section>
 }
 
-pub view PuzzleFinale(number: PuzzleNumber, verdict: Verdict) {
-  live next = PuzzleNumber.of(number + 1)
+pub view PuzzleFinale(attempt: Attempt, verdict: Verdict) {
+  live next = PuzzleNumber.of(attempt.puzzle + 1)
+  live star = if verdict == :solved { attempt.award()?.star } else { none }
   live moves_on = verdict == :solved and @next is not none
 
   <section class="finale {verdict.name}" aria-label="Result">
     <h2>{words.outcome(verdict)}</h2>
-    if session.star is some(star) {
+    if @star is some(star) {
       <div class="prize"><StarBadge star={star}/></div>
-      <p>{puzzle_at(number).lesson}</p>
+      <p>{puzzle_at(attempt.puzzle).lesson}</p>
     }
     <button
       class.primary={not @moves_on}
       autofocus={not @moves_on}
-      on.click={session.start_puzzle(number)}
+      on.click={session.start_puzzle(attempt.puzzle)}
     >
       "Try again"
     </button>

@@ -41,7 +41,7 @@ view Entry(number: PuzzleNumber, ...button) {
     class="entry"
     aria-label={numbered_title(number)}
     aria-description={@star?.title else "No star yet"}
-    aria-current={session.puzzle == number}
+    aria-current={session.contest is :puzzle(attempt, _) and attempt.puzzle == number}
     ...
   >
     <b>{numbered_title(number)}</b>

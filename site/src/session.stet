@@ -1,38 +1,25 @@
-// The game or the puzzle that's being played, and all that can change it.
-import storage
+// Whose turn it is in the game or the puzzle that's on the board, and what a person can do there.
 import ./attempt { Attempt }
-import ./book { PuzzleNumber, puzzle_at }
+import ./book { PuzzleNumber }
+import ./contest { Contest }
 import ./game { Game, Move }
 import ./herd { Horse, Side }
 import ./organ
-import ./planner { choose_move }
 import ./record { Record, Setup }
 import ./replay { Replay, Report }
-import ./solver { best_defense, solving_move }
-import ./trophies
+import ./saves { Author }
 import ./tunes
 
-// Each tab keeps its own game through a reload. A new tab opens on the game that a person changed
-// last.
-live latest_save = storage.slot("game", Record {})
-live own_save = storage.slot("game", Record {}, area: :session, shows_notice: false)
+pub var contest = saves.found()
 
-var record = @own_save.found else @latest_save.value
-pub live setup = @record.setup
-
-// While there's an attempt, its puzzle is on the board and `record` waits. Only this tab knows of
-// it.
-live attempt_save = storage.slot<Attempt?>("puzzle", none, area: :session)
-var attempt = @attempt_save.value
-pub live puzzle = @attempt?.puzzle
-pub live goal = @puzzle.map(number => puzzle_at(number).goal())
+// This is the game's, even while a puzzle is on the board.
+pub live setup = saves.record.setup
 
 pub var game = @setup.start()
-pub live verdict = @goal?.verdict(@game)
-pub live star = if @verdict == :solved { @attempt?.award()?.star } else { none }
+pub live verdict = @contest.verdict(@game)
 pub live is_over = @verdict is not none or @game.is_over()
 pub live mover = if @is_over { none } else { @game.mover() }
-pub live page_side = @goal?.side.other() else @setup.page_side
+pub live page_side = @contest.page_side()
 
 // While something moves, `game` is still as it was, and the picture is this far on to the next.
 pub var upcoming: Game? = none
@@ -54,15 +41,12 @@ pub var arrivals = 0
 
 // The live game is where a replay of its record would be, once what's moving has come to rest. A
 // replay is too slow to run at every frame, so this is tried as each glide begins and ends.
-tested claim if @progress == 0.0 and @attempt is none {
-  @record.replay() == Replay {
-    moves: @record.moves,
-    reports: @reports,
-    game: (@upcoming else @game).after_rings(),
-  }
+tested claim if @progress == 0.0 and @contest is :game(record) {
+  record.replay()
+    == Replay { moves: record.moves, reports: @reports, game: (@upcoming else @game).after_rings() }
 }
 
-tested claim if @progress == 0.0 and @attempt is some(attempt) and @goal is some(goal) {
+tested claim if @progress == 0.0 and @contest is :puzzle(attempt, goal) {
   attempt.replay() == Replay {
     moves: attempt.moves,
     reports: @reports,
@@ -76,11 +60,7 @@ pub live playable_side = if play_out.running { none } else { @mover }
 // The side whose horses the controls show.
 pub live seated_side = @page_side?.other() else @game.mover() else @game.winner() else Side.children
 
-pub live can_undo = if @attempt is some(attempt) {
-  attempt.taken_back() is not none
-} else {
-  @record.taken_back() is not none
-}
+pub live can_undo = @contest.taken_back() is not none
 
 pub fn can_play(move: Move) -> Bool { @playable_side is not none and @game.allows(move) }
 
@@ -111,12 +91,12 @@ pub fn choose(horse: Horse) {
 
 pub fn suggest() {
   if @playable_side is none { return }
-  if edit @attempt is some(attempt) {
-    attempt.had_help = true
-    save()
+  if @contest.marked_as_helped() is some(helped) {
+    @contest = helped
+    saves.keep(@contest, :person)
   }
 
-  @hint = if @goal is some(goal) { solving_move(goal, @game) } else { choose_move(@game, :cunning) }
+  @hint = @contest.hint(@game)
   @is_hopeless = @hint is none
   @chosen = @hint?.horse()
   @considered = @hint
@@ -126,86 +106,31 @@ pub fn play(move: Move) {
   if can_play(move) { play_out(move) }
 }
 
-fn save() {
-  if @attempt is some(attempt) {
-    @attempt_save.set(attempt)
-    trophies.reward(attempt)
-  } else {
-    @own_save.set(@record)
-    @latest_save.set(@record)
-  }
-}
+task resume_saved_contest { resume(@contest, :nobody) }
 
-fn save_move(move: Move) {
-  if edit @attempt is some(attempt) {
-    attempt.moves.push(move)
-    save()
-    return
-  }
-
-  // The page may be answering in a game that a person has since left for another. A tab that was
-  // frozen hasn't heard of that one, so the save is read again.
-  @latest_save.read_again()
-  is_latest = @mover != @page_side or @latest_save.found == @record
-  @record.moves.push(move)
-  if is_latest { save() } else { @own_save.set(@record) }
-}
-
-task resume_saved_game {
-  // The game is this tab's from now on, even if another tab saves before anyone moves here.
-  @own_save.set(@record)
-  if copy @attempt is some(attempt) {
-    resume_attempt(attempt)
-
-    // A star takes a moment to reach the disk, and the reload may have come first.
-    trophies.reward(attempt)
-  } else {
-    resume(copy @record)
-  }
-}
-
-pub fn start(new_setup: Setup) {
-  resume(Record { setup: new_setup })
-  save()
-  @arrivals += 1
-}
+pub fn start(new_setup: Setup) { arrive_at(:game(Record { setup: new_setup }), :person) }
 
 pub fn start_puzzle(number: PuzzleNumber) {
-  resume_attempt(Attempt(number))
-  save()
-  @arrivals += 1
+  arrive_at(Contest.of_attempt(Attempt(number)), :person)
 }
 
-// The game hasn't changed, so it isn't saved as the latest.
-pub fn return_to_game() {
-  resume(copy @record)
+pub fn return_to_game() { arrive_at(:game(saves.record), :nobody) }
+
+fn arrive_at(contest: Contest, author: Author) {
+  resume(contest, author)
   @arrivals += 1
 }
 
 pub fn undo() {
-  if @attempt is some(attempt) {
-    resume_attempt(attempt.taken_back() else return)
-  } else {
-    resume(@record.taken_back() else return)
-  }
-
-  save()
+  if @contest.taken_back() is some(earlier) { resume(earlier, :person) }
 }
 
-fn resume(from: Record) {
-  if @attempt.take() is not none { @attempt_save.set(none) }
-  replay = from.replay()
-  @record = Record { setup: from.setup, moves: replay.moves }
-  go_on_from(replay)
-}
-
-fn resume_attempt(from: Attempt) {
-  replay = from.replay()
-  @attempt = Attempt { ..from, moves: replay.moves }
-  go_on_from(replay)
-}
-
-fn go_on_from(replay: Replay) {
+// Puts this on the board, with as many of its moves as can be played, and plays on from there.
+fn resume(take contest: Contest, author: Author) {
+  replay = contest.replay()
+  contest.moves() = replay.moves
+  @contest = contest
+  saves.keep(@contest, author)
   @reports = replay.reports
   let_go()
   settle_on(replay.game)
@@ -216,22 +141,18 @@ fn go_on_from(replay: Replay) {
 action play_out(opening: Move?) {
   restart if running
 
-  if opening is some(move) { await show_move(move) }
+  if opening is some(move) { await make_move(move, :person) }
   while not @is_over {
     match @game.turn {
       :rings => await show_rings_turning()
       :side(side) if side == @page_side => {
         // An answer that came at once would be easy to miss.
         await sleep(400ms)
-        await show_move(pages_move() else never)
+        await make_move(@contest.pages_move(@game) else never, :page)
       }
       :side(_) => return
     }
   }
-}
-
-fn pages_move() -> Move? {
-  if @goal is some(goal) { best_defense(goal, @game) } else { choose_move(@game, @setup.skill) }
 }
 
 table duration_of(move: Move) -> Duration {
@@ -240,9 +161,10 @@ table duration_of(move: Move) -> Duration {
   :bolt(_)     => 1300ms
 }
 
-fn show_move(move: Move) {
+fn make_move(move: Move, author: Author) {
   let_go()
-  save_move(move)
+  @contest.moves().push(move)
+  saves.keep(@contest, author)
   @reports.push(Report(@game, move))
   organ.play(tunes.tune_of(@game, move))
   after = @game.after_move(move)
@@ -254,8 +176,7 @@ fn show_move(move: Move) {
     await glide_to(after, duration_of(move))
   }
 
-  is_cheered = if @goal is none { @game.winner() is not none } else { @verdict == :solved }
-  if is_cheered { organ.play(tunes.fanfare) }
+  if @contest.earns_fanfare(@game) { organ.play(tunes.fanfare) }
 }
 
 fn show_rings_turning() {

@@ -6,7 +6,7 @@ import ./driver {
   shown_round, start_game, status, take_turns, whole_game,
 }
 import ./deal { deal }
-import ./planner { Skill }
+import ./planner { Skill, choose_move }
 import ./samples { random_move }
 import ./words
 
