@@ -1,5 +1,6 @@
 // Puts the whole picture together. All that can be clicked here also has a button in controls.stet,
 // which is what a keyboard or a screen reader uses, and narration.stet says what it shows.
+import ./animation
 import ./carousel { all_stalls }
 import ./figures { Emblem, WoodenHorse }
 import ./game { Game }
@@ -25,9 +26,9 @@ pub view Board() {
   >
     <g role="presentation" on.click={session.let_go()}>
       <Field meadow={game.meadow}/>
-      <Platform game={game} progress={session.progress} considered={session.considered}/>
+      <Platform game={game} progress={animation.progress} considered={session.considered}/>
       <Marks game={game}/>
-      <Pastures game={game} progress={session.progress}/>
+      <Pastures game={game} progress={animation.progress}/>
       for gate in Gate.all {
         <Gateway meadow={game.meadow} gate={gate} is_open={game.is_open(gate)}/>
       }
@@ -57,13 +58,13 @@ fn with_considered_shift(game: Game) -> Game {
 }
 
 fn is_bolting(horse: Horse) -> Bool {
-  after = session.upcoming else return false
+  after = animation.upcoming else return false
   session.game.stall(horse) is not none and after.stall(horse) is none
 }
 
 view Piece(horse: Horse) {
   live pose =
-    pose_between(session.game, session.upcoming else session.game, horse, session.progress)
+    pose_between(session.game, animation.upcoming else session.game, horse, animation.progress)
 
   <g
     class="horse horse-{horse.name}"

@@ -1,8 +1,9 @@
 // Whose turn it is in the game or the puzzle that's on the board, and what a person can do there.
+import ./animation
 import ./attempt { Attempt }
 import ./book { PuzzleNumber }
 import ./contest { Contest }
-import ./game { Game, Move }
+import ./game { Move }
 import ./herd { Horse, Side }
 import ./organ
 import ./record { Record, Setup }
@@ -15,15 +16,12 @@ pub var contest = saves.found()
 // This is the game's, even while a puzzle is on the board.
 pub live setup = saves.record.setup
 
-pub var game = @setup.start()
+// A move changes this only once it has been shown.
+pub live game = animation.game
 pub live verdict = @contest.verdict(@game)
 pub live is_over = @verdict is not none or @game.is_over()
 pub live mover = if @is_over { none } else { @game.mover() }
 pub live page_side = @contest.page_side()
-
-// While something moves, `game` is still as it was, and the picture is this far on to the next.
-pub var upcoming: Game? = none
-pub var progress = 0.0
 
 pub var chosen: Horse? = none
 pub var hint: Move? = none
@@ -41,16 +39,19 @@ pub var arrivals = 0
 
 // The live game is where a replay of its record would be, once what's moving has come to rest. A
 // replay is too slow to run at every frame, so this is tried as each glide begins and ends.
-tested claim if @progress == 0.0 and @contest is :game(record) {
-  record.replay()
-    == Replay { moves: record.moves, reports: @reports, game: (@upcoming else @game).after_rings() }
+tested claim if animation.progress == 0.0 and @contest is :game(record) {
+  record.replay() == Replay {
+    moves: record.moves,
+    reports: @reports,
+    game: (animation.upcoming else @game).after_rings(),
+  }
 }
 
-tested claim if @progress == 0.0 and @contest is :puzzle(attempt, goal) {
+tested claim if animation.progress == 0.0 and @contest is :puzzle(attempt, goal) {
   attempt.replay() == Replay {
     moves: attempt.moves,
     reports: @reports,
-    game: goal.after_rings(@upcoming else @game),
+    game: goal.after_rings(animation.upcoming else @game),
   }
 }
 
@@ -133,7 +134,7 @@ fn resume(take contest: Contest, author: Author) {
   saves.keep(@contest, author)
   @reports = replay.reports
   let_go()
-  settle_on(replay.game)
+  animation.settle_on(replay.game)
   play_out(none)
 }
 
@@ -144,7 +145,7 @@ action play_out(opening: Move?) {
   if opening is some(move) { await make_move(move, :person) }
   while not @is_over {
     match @game.turn {
-      :rings => await show_rings_turning()
+      :rings => await animation.show_rings_turning()
       :side(side) if side == @page_side => {
         // An answer that came at once would be easy to miss.
         await sleep(400ms)
@@ -155,58 +156,11 @@ action play_out(opening: Move?) {
   }
 }
 
-table duration_of(move: Move) -> Duration {
-  :shift(_, _) => 500ms
-  :brake(_)    => 500ms
-  :bolt(_)     => 1300ms
-}
-
 fn make_move(move: Move, author: Author) {
   let_go()
   @contest.moves().push(move)
   saves.keep(@contest, author)
   @reports.push(Report(@game, move))
-  organ.play(tunes.tune_of(@game, move))
-  after = @game.after_move(move)
-
-  // A brake shows at once, so that there's time to notice it.
-  if move is :brake(_) {
-    await jump_to(after, duration_of(move))
-  } else {
-    await glide_to(after, duration_of(move))
-  }
-
+  await animation.show_move(move)
   if @contest.earns_fanfare(@game) { organ.play(tunes.fanfare) }
-}
-
-fn show_rings_turning() {
-  organ.play(tunes.waltz_of(@game.round))
-  await glide_to(@game.after_rings(), 1200ms)
-}
-
-fn jump_to(after: Game, pause: Duration) {
-  settle_on(after)
-  await sleep(pause)
-}
-
-fn glide_to(after: Game, duration: Duration) {
-  if Window.matches_media("(prefers-reduced-motion: reduce)") {
-    await jump_to(after, duration)
-    return
-  }
-
-  @upcoming = after
-  start = await Window.next_frame()
-  while @progress < 1.0 {
-    now = await Window.next_frame()
-    @progress = min((now - start) / F64(duration.ms()), 1.0)
-  }
-
-  settle_on(after)
-}
-
-fn settle_on(settled: Game) {
-  @game = settled
-  @upcoming = none
-  @progress = 0.0
 }
