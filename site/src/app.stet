@@ -1,6 +1,5 @@
 import icons { Icon }
 import ./board { Board }
-import ./book { puzzle_at }
 import ./controls { Controls }
 import ./finale { Finale, PuzzleFinale }
 import ./help { Help }
@@ -48,7 +47,9 @@ view Page() {
         </p>
       }
       <Scoreboard/>
-      <p id="prompt" class="prompt" role="status" tabindex="-1">{prompt()}</p>
+      <p id="prompt" class="prompt" role="status" tabindex="-1">
+        {words.prompt(session.game, session.cues)}
+      </p>
       <Controls/>
       <LatestMoves/>
     </div>
@@ -71,7 +72,7 @@ view Page() {
       <button aria-label="Sound" aria-pressed={organ.is_on} on.click={organ.toggle()}>
         <Icon name={if organ.is_on { icons.volume_2 } else { icons.volume_x }}/>
       </button>
-      <p class="setup">{setup_words()}</p>
+      <p class="setup">{words.setup_line(session.contest)}</p>
     </footer>
     if @shows_help { <Help on.close={@shows_help = false}/> }
     if @shows_book {
@@ -94,35 +95,4 @@ view Page() {
       />
     }
   </main>
-}
-
-fn prompt() -> Text {
-  if session.hint is some(move) { return words.advice(move) }
-  if session.is_hopeless { return "It can't be done from here. Try Undo." }
-  if session.verdict is some(verdict) { return words.outcome(verdict) }
-  if session.game.winner() is some(side) { return "The {side.name} win!" }
-  if session.game.is_drawn() { return "It's a draw!" }
-  if session.playable_side is some(side) { return "Your move, {side.name}." }
-  side = session.game.mover() else return "The rings turn…"
-  if side == session.page_side { "The {side.name} take their turn…" } else { "One moment…" }
-}
-
-fn setup_words() -> Text {
-  if session.contest is :puzzle(attempt, _) {
-    return "Puzzle {attempt.puzzle}, on meadow {puzzle_at(attempt.puzzle).meadow}"
-  }
-
-  setup = session.setup
-  players = if setup.page_side is none {
-    "for two players"
-  } else {
-    "against a {setup.skill.name} page"
-  }
-
-  line = "Meadow {setup.meadow}, {players}"
-  if setup.head_start is some(side) {
-    "{line}, with a head start for the {side.name}"
-  } else {
-    line
-  }
 }

@@ -10,6 +10,7 @@ import ./record { Record, Setup }
 import ./replay { Replay, Report }
 import ./saves { Author }
 import ./tunes
+import ./words { Cues }
 
 pub var contest = saves.found()
 
@@ -21,13 +22,13 @@ pub live game = animation.game
 pub live verdict = @contest.verdict(@game)
 pub live is_over = @verdict is not none or @game.is_over()
 pub live mover = if @is_over { none } else { @game.mover() }
-pub live page_side = @contest.page_side()
+live page_side = @contest.page_side()
 
 pub var chosen: Horse? = none
 pub var hint: Move? = none
 
 // Hint has been asked, and no move solves the puzzle.
-pub var is_hopeless = false
+var is_hopeless = false
 
 // The move that the pointer or the focus is resting on.
 pub var considered: Move? = none
@@ -60,6 +61,8 @@ pub live playable_side = if play_out.running { none } else { @mover }
 
 // The side whose horses the controls show.
 pub live seated_side = @page_side?.other() else @game.mover() else @game.winner() else Side.children
+
+pub live cues = Cues { hint: @hint, is_hopeless: @is_hopeless, verdict: @verdict, playable_side: @playable_side, page_side: @page_side }
 
 pub live can_undo = @contest.taken_back() is not none
 

@@ -1,10 +1,13 @@
-// What the page says about horses, rings and moves.
+// What the page says about horses, rings, moves and turns.
+import ./book { puzzle_at }
 import ./carousel { Ring, Stall, Way, all_stalls }
+import ./contest { Contest }
 import ./gallop { Ending }
 import ./game { Game, Move }
 import ./goal { Goal, Verdict }
 import ./herd { Horse, Side }
 import ./meadow { Gate }
+import ./record { Setup }
 import ./threats { Threat, most_urgent_threat }
 import ./timetable { next_alignment }
 
@@ -104,6 +107,45 @@ pub fn final_score(game: Game) -> Text {
   "{gates} to {game.score(first.other())}, in {game.rounds_played()} rounds."
 }
 
+// What the prompt has to know of the turn, besides the game. session.stet says what each one is.
+pub data Cues {
+  hint: Move?,
+  is_hopeless: Bool,
+  verdict: Verdict?,
+  playable_side: Side?,
+  page_side: Side?,
+}
+
+pub fn prompt(game: Game, cues: Cues) -> Text {
+  if cues.hint is some(move) { return advice(move) }
+  if cues.is_hopeless { return "It can't be done from here. Try Undo." }
+  if cues.verdict is some(verdict) { return outcome(verdict) }
+  if game.winner() is some(side) { return "The {side.name} win!" }
+  if game.is_drawn() { return "It's a draw!" }
+  if cues.playable_side is some(side) { return "Your move, {side.name}." }
+  side = game.mover() else return "The rings turn…"
+  if side == cues.page_side { "The {side.name} take their turn…" } else { "One moment…" }
+}
+
+pub fn setup_line(contest: Contest) -> Text {
+  match contest {
+    :game(record) => game_line(record.setup)
+    :puzzle(attempt, _) => "Puzzle {attempt.puzzle}, on meadow {puzzle_at(attempt.puzzle).meadow}"
+  }
+}
+
+fn game_line(setup: Setup) -> Text {
+  players = if setup.page_side is none {
+    "for two players"
+  } else {
+    "against a {setup.skill.name} page"
+  }
+
+  line = "Meadow {setup.meadow}, {players}"
+  side = setup.head_start else return line
+  "{line}, with a head start for the {side.name}"
+}
+
 pub fn challenge(goal: Goal) -> Text {
   moves = goal.move_limit.with_noun("move", "moves")
   match goal.aim {
@@ -118,7 +160,7 @@ pub table outcome(verdict: Verdict) -> Str {
   :failed => "Not this time."
 }
 
-pub fn advice(move: Move) -> Text {
+fn advice(move: Move) -> Text {
   match move {
     :shift(horse, way) => "Try shifting {horse.title} {way.name}."
     :brake(ring) => "Try braking the {ring.name} ring."
