@@ -2,6 +2,7 @@ import icons { Icon }
 import ./board { Board }
 import ./controls { Controls }
 import ./finale { Finale, PuzzleFinale }
+import ./focus { Prompt }
 import ./help { Help }
 import ./keys
 import ./narration { Narration }
@@ -47,9 +48,7 @@ view Page() {
         </p>
       }
       <Scoreboard/>
-      <p id="prompt" class="prompt" role="status" tabindex="-1">
-        {words.prompt(session.game, session.cues)}
-      </p>
+      <Prompt class="prompt">{words.prompt(session.game, session.cues)}</Prompt>
       <Controls/>
       <LatestMoves/>
     </div>

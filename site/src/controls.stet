@@ -2,7 +2,7 @@
 import icons { Icon }
 import ./carousel { Ring, Way }
 import ./figures { WoodenHorse }
-import ./focus
+import ./focus { TurnButton }
 import ./game { Move }
 import ./herd { Horse }
 import ./session
@@ -54,7 +54,8 @@ pub view Controls() {
 }
 
 view HorseButton(horse: Horse) {
-  <button
+  <TurnButton
+    ends_turn={false}
     class="tile mount side-{horse.side.name}"
     class.ready={session.is_ready(horse)}
     aria-label={horse.title}
@@ -66,7 +67,7 @@ view HorseButton(horse: Horse) {
     <svg viewBox="-38 -29 72 54" aria-hidden="true"><WoodenHorse horse={horse}/></svg>
     <b>{horse.title}</b>
     <small>{words.outlook(session.game, horse)}</small>
-  </button>
+  </TurnButton>
 }
 
 view HorseMoves(horse: Horse) {
@@ -91,35 +92,21 @@ view HorseMoves(horse: Horse) {
   </MoveButton>
 }
 
-view MoveButton(move: Move, outlook: Str, children: view(), ...button) {
-  var is_pointed_at = false
-
-  // A screen reader may pass Enter on as a click, but then no pointer is on the button.
-  fn press(click: PointerEvent) {
-    is_by_pointer = click.click_count > 0 and (click.touch or @is_pointed_at)
-    if not is_by_pointer { focus.wait_on_prompt() }
-    session.play(move)
-  }
-
-  <button
+view MoveButton(move: Move, outlook: Str, children: view(), ...TurnButton) {
+  <TurnButton
+    ends_turn={true}
     class="tile"
     class.hinted={session.hint == move}
     aria-description={outlook}
     disabled={not session.can_play(move)}
-    on.click={press(event)}
-    on.pointerenter={
-      @is_pointed_at = true
-      session.consider(move)
-    }
-    on.pointerleave={
-      @is_pointed_at = false
-      session.consider(none)
-    }
+    on.click={session.play(move)}
+    on.pointerenter={session.consider(move)}
+    on.pointerleave={session.consider(none)}
     on.focus={session.consider(move)}
     on.blur={session.consider(none)}
     ...
   >
     <b>children()</b>
     <small>{outlook}</small>
-  </button>
+  </TurnButton>
 }
