@@ -1,4 +1,5 @@
 @import "stet/look";
+@import "./widths.css";
 
 @palette { color: #b83a34; gray: warm }
 

@@ -1,4 +1,8 @@
 main {
+  /* The booth's padding, which finale.css has to allow for too. The awning hangs in the top one. */
+  --booth-top: 40px;
+  --booth-bottom: 12px;
+
   display: grid;
   grid-template: "stage header" 1fr "stage booth" auto "stage footer" 1fr / minmax(0, max(100dvh, 600px)) 380px;
   justify-content: center;
@@ -22,7 +26,7 @@ header p { margin: 2px 0 0; color: #bfcbdc; font-size: 0.9rem }
   position: relative;
   display: grid;
   gap: 12px;
-  padding: 40px 16px 12px;
+  padding: var(--booth-top) 16px var(--booth-bottom);
   border-radius: 14px;
   background:
     radial-gradient(circle at 25% 0, #b83a34 9.5px, transparent 10.5px) 0 16px / 40px 11px repeat-x,
@@ -63,35 +67,3 @@ footer {
 footer button { gap: 5px; padding-inline: 7px; border: 0; background: none; box-shadow: none; color: var(--paper) }
 footer button:enabled:hover { background: #fff2 }
 footer p { flex-basis: 100%; margin: 0; color: #9fadc4; font-size: 0.8rem; text-align: center }
-
-/* On a phone the board and the buttons have to be on the screen together. */
-@media (max-width: 860px) {
-  main {
-    grid-template: "header" auto "stage" auto "booth" auto "footer" auto / minmax(0, clamp(390px, 100dvh - 420px, 720px));
-    position: relative;
-    align-content: start;
-    padding: 0 0 12px;
-  }
-  header { padding: 8px 8px 0 }
-  h1 { font-size: 1.7rem }
-  .booth { gap: 6px; margin-inline: 8px; padding: 32px 10px 10px }
-  .prompt { font-size: 1.15rem }
-  footer { margin-inline: 0 }
-
-  /* The meadow is round, so these buttons fit in the board's corners. */
-  footer .corner {
-    position: absolute;
-    grid-area: stage;
-    flex-direction: column;
-    gap: 2px;
-    width: 54px;
-    height: 46px;
-    padding: 0;
-    background: #fff2;
-    font-size: 0.8rem;
-    line-height: 1;
-  }
-  .undo { inset: auto auto 4px 8px }
-  .hint { inset: auto 8px 4px auto }
-  .puzzles { inset: 4px 8px auto auto }
-}

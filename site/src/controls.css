@@ -37,11 +37,3 @@ legend { margin-bottom: 6px; padding: 0; color: var(--faded-ink); font-size: 0.8
 .tile:enabled[aria-pressed="true"] { border-color: var(--side); box-shadow: 0 0 0 2px var(--side) }
 .tile.hinted { border-color: #17642c; box-shadow: 0 0 0 3px #3fa35b }
 .mount svg { width: 58px; height: 44px }
-
-@media (max-width: 860px) {
-  fieldset { gap: 6px }
-  legend { margin-bottom: 2px }
-  .tile { padding-block: 3px }
-  .moves { min-height: 50px }
-  .mount svg { height: 32px }
-}

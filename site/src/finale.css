@@ -1,12 +1,17 @@
-/* A result covers the buttons for a turn, which are no use by then, so the board stays in view. */
+/* A result covers the booth's prompt and buttons, which are no use by then. Its margins leave room
+   for the score above them and the latest moves below, as scoreboard.css draws those. On a wide
+   screen only a puzzle's result is here, and widths.css puts a game's over the board. */
 .finale {
+  --scores-room: 72px;  /* .scores is 66px high, and this takes half of the gap below it. */
+  --latest-room: 48px;  /* .latest is 43px high, and this takes 5px of the gap above it. */
+
   grid-area: booth;
   z-index: 1;
   display: flex;
   flex-wrap: wrap;
   align-content: center;
   gap: 8px;
-  margin: 74px 14px 56px;
+  margin: calc(var(--booth-top) + var(--scores-room)) 10px calc(var(--booth-bottom) + var(--latest-room));
   padding: clamp(12px, 3%, 24px);
   border: 6px double var(--side);
   border-radius: 20px;
@@ -21,25 +26,6 @@
 .failed { --side: var(--faded-ink) }
 h2 { margin: 0; color: var(--side); font: 700 clamp(1.4rem, 4vmin, 2rem)/1.1 var(--font-heading) }
 p { margin: 0 0 4px; font-size: 0.9rem }
-
-/* A second tap on the last move mustn't dismiss the result. So its buttons come first, clear of
-   where the moves were, and its words take that place. */
-@media (max-width: 860px) {
-  .finale { align-content: start }
-  .finale > button { order: -1; margin-bottom: 32px }
-}
-
-@media (width > 860px) {
-  .finale { margin: 112px 10px 60px }
-  .of-game {
-    grid-area: stage;
-    place-self: center;
-    display: grid;
-    width: clamp(210px, 40%, 300px);
-    margin: 0;
-    box-shadow: 0 12px 50px #000a;
-  }
-}
 
 .confetti { grid-area: stage; align-self: center; position: relative; width: 100%; aspect-ratio: 1; overflow: hidden; pointer-events: none }
 .confetti i { position: absolute; top: -20px; width: 9px; height: 15px; background: var(--gate) }

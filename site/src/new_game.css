@@ -13,9 +13,3 @@ fieldset:disabled { opacity: 0.45 }
   text-align: center;
 }
 .choice:has(:checked) { border-color: var(--primary); box-shadow: 0 0 0 1px var(--primary) }
-
-/* A touch screen's larger words would wrap, and push "Start" out of sight. */
-@media (max-width: 600px) {
-  form { gap: 12px }
-  .choice { font-size: 0.875rem }
-}

@@ -222,7 +222,7 @@ test "a result has no button where a move's was, and leaves the board, the score
       expect result_lines(tab)[0] == finish.heading
       expect_play_to_fit(tab)
       covered = tab.bounding_box(css(".finale"))
-      expect not tab.bounding_boxes(css("header, .stage, .scores, .undo"))
+      expect not tab.bounding_boxes(css("header, .stage, .scores, .latest, .undo"))
         .any(box => box.overlaps(covered))
     }
   }

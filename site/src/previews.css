@@ -20,12 +20,3 @@ text { font: 700 16px var(--font-sans); text-anchor: middle }
 .seat circle { fill: #fff6; stroke-dasharray: 4 4 }
 .pasture circle { fill: #14261c40; stroke: #fff9; stroke-width: 2; stroke-dasharray: 3 6 }
 .pasture text { fill: white }
-
-/* A phone shows the board at about a third of its size. A number gets an outline, since a larger
-   disc would hide the mark under it. */
-@media (max-width: 860px) {
-  .stop text { translate: 0 7px; font-size: 35px; stroke: white; stroke-width: 9; stroke-linejoin: round; paint-order: stroke }
-  .aside { translate: 12px -16px; scale: none }
-  .landing rect { transform: translateY(-29px) scale(1.6) }
-  .landing text { font-size: 35px }
-}

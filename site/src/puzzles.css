@@ -34,11 +34,3 @@ h1 { margin: 0; color: var(--gold); font: 700 1.3rem/1.15 var(--font-heading) }
 .heading button:hover { background: #fff3 }
 .goal { margin: 2px 0 0; color: var(--paper); font-size: 1rem }
 .goal span { flex: none; color: var(--gold) }
-
-@media (max-width: 600px) {
-  .book { padding: 12px }
-  section { grid-template-columns: repeat(2, minmax(0, 1fr)) }
-
-  /* A touch screen's larger words would wrap, and push "Close" out of sight. */
-  .entry { padding-block: 4px; font-size: 0.875rem }
-}

@@ -227,3 +227,14 @@ test "the book marks the puzzle that's on the board, and a result's focus is on 
   tab.click("Back to my game")
   expect current_in_book(tab) == []
 }
+
+test "on a wide screen, a result covers the moves, but not the board, the score or the latest moves" {
+  tab = open_puzzle(7)
+  tab.resize(1280, 800)
+  take_turns(tab, ["Brake the middle ring"])
+  covered = tab.bounding_box(css(".finale"))
+  expect tab.bounding_box(css(".moves")).overlaps(covered)
+  for kept in [".stage", ".scores", ".latest"] {
+    expect not tab.bounding_box(css(kept)).overlaps(covered)
+  }
+}

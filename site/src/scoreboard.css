@@ -1,3 +1,4 @@
+/* finale.css leaves room for the heights of .scores and .latest. */
 .scores { display: grid; grid-template-columns: 1fr auto 1fr; align-items: center; gap: 12px }
 .round { margin: 0; color: var(--faded-ink); font-size: 0.78rem; line-height: 1.2; text-align: center }
 .round b { display: block; color: var(--ink); font: 700 1.6rem/1.1 var(--font-heading) }
@@ -23,10 +24,3 @@ ol { margin: 0; padding: 0; list-style: none }
 li { margin: 0; color: var(--faded-ink) }
 li:last-child { color: var(--ink) }
 li::before { content: "● " / ""; color: var(--side) }
-
-@media (max-width: 860px) {
-  .scores { gap: 6px }
-  .score { display: flex; flex-wrap: wrap; justify-content: space-evenly; align-items: center; padding: 6px 2px }
-  .score svg { width: 68px; height: 22px }
-  .round b { font-size: 1.2rem }
-}

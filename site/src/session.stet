@@ -62,7 +62,13 @@ pub live playable_side = if play_out.running { none } else { @mover }
 // The side whose horses the controls show.
 pub live seated_side = @page_side?.other() else @game.mover() else @game.winner() else Side.children
 
-pub live cues = Cues { hint: @hint, is_hopeless: @is_hopeless, verdict: @verdict, playable_side: @playable_side, page_side: @page_side }
+pub live cues = Cues {
+  hint: @hint,
+  is_hopeless: @is_hopeless,
+  verdict: @verdict,
+  playable_side: @playable_side,
+  page_side: @page_side,
+}
 
 pub live can_undo = @contest.taken_back() is not none
 
