@@ -9,6 +9,7 @@ import ./narration { Narration }
 import ./new_game { NewGame }
 import ./organ
 import ./puzzles { Book, PuzzleHeading }
+import ./scene
 import ./scoreboard { LatestMoves, Scoreboard }
 import ./session
 import ./words
@@ -42,13 +43,13 @@ view Page() {
       <Finale/>
     }
     <div class="booth">
-      if session.game.times_seen == 2 and not session.game.is_over() {
+      if scene.game.times_seen == 2 and not scene.game.is_over() {
         <p class="repeat" role="alert">
           "This position has come up twice. A third time is a draw."
         </p>
       }
       <Scoreboard/>
-      <Prompt class="prompt">{words.prompt(session.game, session.cues)}</Prompt>
+      <Prompt class="prompt">{words.prompt(scene.game, session.cues)}</Prompt>
       <Controls/>
       <LatestMoves/>
     </div>

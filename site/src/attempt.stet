@@ -23,7 +23,8 @@ pub fn Attempt.replay(self) -> Replay {
     posed.goal().verdict(result.game) is not none or not result.game.allows(@moves[played])
   }
 
-  Replay(puzzle_at(@puzzle).start(), puzzle_at(@puzzle).goal(), @moves)
+  start = puzzle_at(@puzzle).start()
+  Replay(start, puzzle_at(@puzzle).goal_from(start), @moves)
 }
 
 // The try as it was just before the person's latest move, or none if they haven't made one.

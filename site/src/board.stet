@@ -1,6 +1,5 @@
 // Puts the whole picture together. All that can be clicked here also has a button in controls.stet,
 // which is what a keyboard or a screen reader uses, and narration.stet says what it shows.
-import ./animation
 import ./carousel { all_stalls }
 import ./figures { Emblem, WoodenHorse }
 import ./game { Game }
@@ -10,13 +9,14 @@ import ./motion { pose_between }
 import ./platform { Platform }
 import ./pose { spot_of, stall_spot }
 import ./previews { Landing, Pastures, RideAhead, ShiftArrows, Track }
+import ./scene
 import ./scenery { Field, Gateway }
 import ./session
 
 const half_width = fence_radius + 92
 
 pub view Board() {
-  game = session.game
+  game = scene.game
   center = game.meadow.center
 
   <svg
@@ -26,9 +26,9 @@ pub view Board() {
   >
     <g role="presentation" on.click={session.let_go()}>
       <Field meadow={game.meadow}/>
-      <Platform game={game} progress={animation.progress} considered={session.considered}/>
+      <Platform game={game} progress={scene.progress} considered={session.considered}/>
       <Marks game={game}/>
-      <Pastures game={game} progress={animation.progress}/>
+      <Pastures game={game} progress={scene.progress}/>
       for gate in Gate.all {
         <Gateway meadow={game.meadow} gate={gate} is_open={game.is_open(gate)}/>
       }
@@ -58,13 +58,12 @@ fn with_considered_shift(game: Game) -> Game {
 }
 
 fn is_bolting(horse: Horse) -> Bool {
-  after = animation.upcoming else return false
-  session.game.stall(horse) is not none and after.stall(horse) is none
+  after = scene.upcoming else return false
+  scene.game.stall(horse) is not none and after.stall(horse) is none
 }
 
 view Piece(horse: Horse) {
-  live pose =
-    pose_between(session.game, animation.upcoming else session.game, horse, animation.progress)
+  live pose = pose_between(scene.game, scene.upcoming else scene.game, horse, scene.progress)
 
   <g
     class="horse horse-{horse.name}"

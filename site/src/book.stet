@@ -25,7 +25,10 @@ pub fn Puzzle.start(self) -> Game {
   Record { setup: Setup { meadow: @meadow }, moves: @opening }.replay().game.without_draws()
 }
 
-pub fn Puzzle.goal(self) -> Goal { Goal(@aim, @move_limit, @start()) }
+pub fn Puzzle.goal(self) -> Goal { @goal_from(@start()) }
+
+// This saves a second replay, for a caller that already has the start.
+pub fn Puzzle.goal_from(self, start: Game) -> Goal { Goal(@aim, @move_limit, start) }
 
 const puzzles: [Puzzle; puzzle_count] = [
   Puzzle {

@@ -17,10 +17,17 @@ pub fn Contest.of_attempt(attempt: Attempt) -> Contest {
   :puzzle(attempt, puzzle_at(attempt.puzzle).goal())
 }
 
-pub fn Contest.moves(self) -> edit List<Move> {
-  match edit self {
+pub fn Contest.moves(self) -> [Move] {
+  match self {
     :game(record) => record.moves
     :puzzle(attempt, _) => attempt.moves
+  }
+}
+
+pub fn Contest.with_moves(self, take moves: List<Move>) -> Contest {
+  match self {
+    :game(record) => :game(Record { ..record, moves })
+    :puzzle(attempt, goal) => :puzzle(Attempt { ..attempt, moves }, goal)
   }
 }
 

@@ -5,6 +5,7 @@ import ./figures { WoodenHorse }
 import ./focus { TurnButton }
 import ./game { Move }
 import ./herd { Horse }
+import ./scene
 import ./session
 import ./words
 
@@ -22,7 +23,7 @@ pub view Controls() {
           if session.playable_side is some(side) {
             // The tip knows nothing of a puzzle's goal, so it could mislead.
             if session.contest is :game(_) {
-              {words.tip(session.game, side)}
+              {words.tip(scene.game, side)}
             } else {
               "Pick a horse to see what it can do."
             }
@@ -41,9 +42,9 @@ pub view Controls() {
       for ring in Ring.all {
         <MoveButton
           move={:brake(ring)}
-          outlook={words.ring_outlook(session.game, ring)}
+          outlook={words.ring_outlook(scene.game, ring)}
           class="brake ring-{ring.name}"
-          class.held={session.game.brake(ring) == :held}
+          class.held={scene.game.brake(ring) == :held}
           aria-label="Brake the {ring.name} ring"
         >
           {ring.name}
@@ -59,14 +60,14 @@ view HorseButton(horse: Horse) {
     class="tile mount side-{horse.side.name}"
     class.ready={session.is_ready(horse)}
     aria-label={horse.title}
-    aria-description={words.description(session.game, horse)}
+    aria-description={words.description(scene.game, horse)}
     aria-pressed={session.chosen == horse}
     disabled={not session.can_choose(horse)}
     on.click={session.choose(horse)}
   >
     <svg viewBox="-38 -29 72 54" aria-hidden="true"><WoodenHorse horse={horse}/></svg>
     <b>{horse.title}</b>
-    <small>{words.outlook(session.game, horse)}</small>
+    <small>{words.outlook(scene.game, horse)}</small>
   </TurnButton>
 }
 
@@ -74,7 +75,7 @@ view HorseMoves(horse: Horse) {
   for way in Way.all {
     <MoveButton
       move={:shift(horse, way)}
-      outlook={words.shift_outlook(session.game, horse, way)}
+      outlook={words.shift_outlook(scene.game, horse, way)}
       aria-label="Shift {way.name}"
     >
       <Icon name={if way == :inward { icons.shrink } else { icons.expand }}/>
@@ -83,7 +84,7 @@ view HorseMoves(horse: Horse) {
   }
   <MoveButton
     move={:bolt(horse)}
-    outlook={words.bolt_outlook(session.game, horse)}
+    outlook={words.bolt_outlook(scene.game, horse)}
     class.ready={session.is_ready(horse)}
     aria-label="Bolt"
   >

@@ -6,13 +6,14 @@ import ./meadow { Gate }
 import ./new_game { random_meadow }
 import ./puzzles { StarBadge }
 import ./record { Setup }
+import ./scene
 import ./session
 import ./words
 
 const confetti_count = 60
 
 pub view Finale() {
-  live winner = session.game.winner()
+  live winner = scene.game.winner()
 
   if @winner is some(side) and side != session.setup.page_side { <Confetti/> }
   <section class="finale of-game side-{@winner?.name else "neither"}" aria-label="Result">
@@ -22,7 +23,7 @@ pub view Finale() {
       <h2>"It's a draw!"</h2>
       <p>"The same position came up three times."</p>
     }
-    <p>{words.final_score(session.game)}</p>
+    <p>{words.final_score(scene.game)}</p>
     <button
       class="primary"
       autofocus

@@ -3,6 +3,7 @@ import icons { Icon }
 import widgets/dialog
 import ./book { PuzzleNumber, puzzle_at, puzzle_count }
 import ./goal { Aim, Goal }
+import ./scene
 import ./session
 import ./stars { Star, best_star, solved_count }
 import ./trophies
@@ -65,6 +66,6 @@ pub view PuzzleHeading(number: PuzzleNumber, goal: Goal) {
   </div>
   <p class="goal" aria-live="polite">
     <b>{words.challenge(goal)}</b>
-    <span>"{goal.moves_left(session.game).with_noun("move", "moves")} left"</span>
+    <span>"{goal.moves_left(scene.game).with_noun("move", "moves")} left"</span>
   </p>
 }

@@ -11,9 +11,10 @@ pub data Report { side: Side, text: Text }
 
 // The game is as it was before the move.
 pub fn Report.new(game: Game, move: Move) -> Report {
-  claim result.side == game.mover()
+  claim game.turn == :side(result.side)
 
-  Report { side: game.mover() else panic("it's nobody's turn"), text: words.report(game, move) }
+  :side(side) = game.turn else panic("it's nobody's turn")
+  Report { side, text: words.report(game, move) }
 }
 
 // The moves that could be played, with a report for each, and the game that they lead to.

@@ -2,22 +2,23 @@
 import ./figures { Emblem }
 import ./game { horses_to_win }
 import ./herd { Side }
+import ./scene
 import ./session
 
 pub view Scoreboard() {
   <div class="scores">
     <Score side={:children}/>
-    <p class="round">"Round " <b>"{session.game.rounds_played()}"</b></p>
+    <p class="round">"Round " <b>"{scene.game.rounds_played()}"</b></p>
     <Score side={:parents}/>
   </div>
 }
 
 view Score(side: Side) {
-  live gates = session.game.gates_of(side)
+  live gates = scene.game.gates_of(side)
 
   <div
     class="score side-{side.name}"
-    class.moving={(session.mover else session.game.winner()) == side}
+    class.moving={(session.mover else scene.game.winner()) == side}
   >
     <b>{side.title}</b>
     <svg

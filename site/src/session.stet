@@ -1,5 +1,4 @@
 // Whose turn it is in the game or the puzzle that's on the board, and what a person can do there.
-import ./animation
 import ./attempt { Attempt }
 import ./book { PuzzleNumber }
 import ./contest { Contest }
@@ -9,6 +8,7 @@ import ./organ
 import ./record { Record, Setup }
 import ./replay { Replay, Report }
 import ./saves { Author }
+import ./scene
 import ./tunes
 import ./words { Cues }
 
@@ -17,11 +17,9 @@ pub var contest = saves.found()
 // This is the game's, even while a puzzle is on the board.
 pub live setup = saves.record.setup
 
-// A move changes this only once it has been shown.
-pub live game = animation.game
-pub live verdict = @contest.verdict(@game)
-pub live is_over = @verdict is not none or @game.is_over()
-pub live mover = if @is_over { none } else { @game.mover() }
+pub live verdict = @contest.verdict(scene.game)
+pub live is_over = @verdict is not none or scene.game.is_over()
+pub live mover = if @is_over { none } else { scene.game.mover() }
 live page_side = @contest.page_side()
 
 pub var chosen: Horse? = none
@@ -40,19 +38,19 @@ pub var arrivals = 0
 
 // The live game is where a replay of its record would be, once what's moving has come to rest. A
 // replay is too slow to run at every frame, so this is tried as each glide begins and ends.
-tested claim if animation.progress == 0.0 and @contest is :game(record) {
+tested claim if scene.progress == 0.0 and @contest is :game(record) {
   record.replay() == Replay {
     moves: record.moves,
     reports: @reports,
-    game: (animation.upcoming else @game).after_rings(),
+    game: (scene.upcoming else scene.game).after_rings(),
   }
 }
 
-tested claim if animation.progress == 0.0 and @contest is :puzzle(attempt, goal) {
+tested claim if scene.progress == 0.0 and @contest is :puzzle(attempt, goal) {
   attempt.replay() == Replay {
     moves: attempt.moves,
     reports: @reports,
-    game: goal.after_rings(animation.upcoming else @game),
+    game: goal.after_rings(scene.upcoming else scene.game),
   }
 }
 
@@ -60,7 +58,8 @@ tested claim if animation.progress == 0.0 and @contest is :puzzle(attempt, goal)
 pub live playable_side = if play_out.running { none } else { @mover }
 
 // The side whose horses the controls show.
-pub live seated_side = @page_side?.other() else @game.mover() else @game.winner() else Side.children
+pub live seated_side =
+  @page_side?.other() else scene.game.mover() else scene.game.winner() else Side.children
 
 pub live cues = Cues {
   hint: @hint,
@@ -72,13 +71,13 @@ pub live cues = Cues {
 
 pub live can_undo = @contest.taken_back() is not none
 
-pub fn can_play(move: Move) -> Bool { @playable_side is not none and @game.allows(move) }
+pub fn can_play(move: Move) -> Bool { @playable_side is not none and scene.game.allows(move) }
 
 pub fn can_choose(horse: Horse) -> Bool {
-  @playable_side == horse.side and @game.stall(horse) is not none
+  @playable_side == horse.side and scene.game.stall(horse) is not none
 }
 
-pub fn is_ready(horse: Horse) -> Bool { can_choose(horse) and @game.can_score(horse) }
+pub fn is_ready(horse: Horse) -> Bool { can_choose(horse) and scene.game.can_score(horse) }
 
 pub fn let_go() {
   @chosen = none
@@ -106,7 +105,7 @@ pub fn suggest() {
     saves.keep(@contest, :person)
   }
 
-  @hint = @contest.hint(@game)
+  @hint = @contest.hint(scene.game)
   @is_hopeless = @hint is none
   @chosen = @hint?.horse()
   @considered = @hint
@@ -136,14 +135,13 @@ pub fn undo() {
 }
 
 // Puts this on the board, with as many of its moves as can be played, and plays on from there.
-fn resume(take contest: Contest, author: Author) {
+fn resume(contest: Contest, author: Author) {
   replay = contest.replay()
-  contest.moves() = replay.moves
-  @contest = contest
+  @contest = contest.with_moves(replay.moves)
   saves.keep(@contest, author)
   @reports = replay.reports
   let_go()
-  animation.settle_on(replay.game)
+  scene.settle_on(replay.game)
   play_out(none)
 }
 
@@ -153,12 +151,12 @@ action play_out(opening: Move?) {
 
   if opening is some(move) { await make_move(move, :person) }
   while not @is_over {
-    match @game.turn {
-      :rings => await animation.show_rings_turning()
+    match scene.game.turn {
+      :rings => await scene.show_rings_turning()
       :side(side) if side == @page_side => {
         // An answer that came at once would be easy to miss.
         await sleep(400ms)
-        await make_move(@contest.pages_move(@game) else never, :page)
+        await make_move(@contest.pages_move(scene.game) else never, :page)
       }
       :side(_) => return
     }
@@ -167,9 +165,9 @@ action play_out(opening: Move?) {
 
 fn make_move(move: Move, author: Author) {
   let_go()
-  @contest.moves().push(move)
+  @contest = @contest.with_moves(@contest.moves() + [move])
   saves.keep(@contest, author)
-  @reports.push(Report(@game, move))
-  await animation.show_move(move)
-  if @contest.earns_fanfare(@game) { organ.play(tunes.fanfare) }
+  @reports.push(Report(scene.game, move))
+  await scene.show_move(move)
+  if @contest.earns_fanfare(scene.game) { organ.play(tunes.fanfare) }
 }

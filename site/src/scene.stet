@@ -1,4 +1,5 @@
-// Takes the picture from one state of the game to the next, with the tune that goes with it.
+// The game as it stands on the board, and the animation and the tune that take it to its next
+// state.
 import ./game { Game, Move }
 import ./organ
 import ./saves
