@@ -1,7 +1,7 @@
 import test_tabs { css, open_tab, role, wait }
 import ./driver {
-  latest_moves, let_it_play, open_after, open_for_two, position, result_lines, shown_round,
-  shown_tip, status, take_turns, whole_game,
+  described, latest_moves, let_it_play, open_after, open_for_two, position, result_lines,
+  setup_line, shown_round, shown_tip, status, take_turns, whole_game,
 }
 
 with test_tabs
@@ -30,6 +30,18 @@ test "the buttons say what lies ahead" {
   expect tab.is_disabled("Shift inward") and not tab.is_disabled("Shift outward")
   tab.click("Toffee")
   expect tab.count(css(".moves button")) == 0
+}
+
+test "README.md's example gets a first gate" {
+  tab = open_tab("/")
+  expect setup_line(tab) == "Meadow 1, against a sleepy page"
+  tab.click("Toffee")
+  expect described(tab, "Shift outward") == "Moon in 1"
+  take_turns(tab, ["Shift outward"])
+  expect latest_moves(tab).last() == "Maple shifted outward."
+  expect described(tab, "Toffee").ends_with("Moon now!")
+  take_turns(tab, ["Toffee: Bolt"])
+  expect latest_moves(tab)[0] == "Toffee bolted through the Moon gate!"
 }
 
 test "the rings turn once both sides have moved, apart from one that's braked" {
