@@ -141,7 +141,7 @@ These are proved for calls that return. That the code doesn't panic is only test
 
 ## The code
 
-It's all in site/src, apart from site/style.css and site/widths.css, which has every style that depends on the screen's width.
+It's all in site/src, apart from site/style.css and site/widths.css, which has the styles for narrow and wide screens.
 
 | Part | Files |
 |-|-|
